@@ -1,0 +1,90 @@
+fn complaint(source: Str) -> Text {
+  _ = parse(source) catch e { return e.message }
+  "accepted"
+}
+
+fn one_cohort(fields: Str) -> Text {
+  `{"cohorts": {"2027-01-04": {"installs": 9, ` + fields + "}}}"
+}
+
+test "cohorts, days and steps are put in order" {
+  read = parse(
+    `{"tutorial_steps": ["move", "fight"], "cohorts": {`
+      + `"2027-01-05": {"installs": 0, "tutorial": {"move": 0, "fight": 0}},`
+      + `"2027-01-04": {"installs": 9, "tutorial": {"fight": 5, "move": 8}, "payers": 2,`
+      + `"returning": {"D10": 3, "D2": 4}, "spending": {"D2": {"payers": 2, "cents": 198}}}}}`
+  )
+
+  expect read.cohorts.map(cohort => "{cohort.date}") == ["2027-01-04", "2027-01-05"]
+  first = read.cohorts[0]
+  expect first.steps == [Step { name: "move", players: 8 }, Step { name: "fight", players: 5 }]
+  expect first.payers == 2
+  expect first.days == [
+    Day { age: 0, players: 9 },
+    Day { age: 2, players: 4, payers: 2, cents: 198 },
+    Day { age: 10, players: 3 },
+  ]
+}
+
+test "figures that disagree are kept as they were stated" {
+  read = parse(one_cohort(`"returning": {"D0": 4}, "spending": {"D3": {"payers": 2, "cents": 1}}`))
+  expect read.cohorts[0].days
+    == [Day { age: 0, players: 4 }, Day { age: 3, players: 0, payers: 2, cents: 1 }]
+}
+
+test "there's no noise unless it's asked for" {
+  expect parse(`{"cohorts": {}}`).noise
+    == Noise { duplicates: 0, late_uploads: 0, max_days_late: 3 }
+}
+
+test "a figure that can't be understood is refused by name" {
+  expect complaint(one_cohort(`"returning": {"D1": -1}`))
+    == "cohorts.2027-01-04.returning.D1: must be 0 to 4294967295"
+  expect complaint(one_cohort(`"returning": {"D1": 0.4}`))
+    == "cohorts.2027-01-04.returning.D1: must be a whole number"
+  expect complaint(one_cohort(`"returning": {"D-1": 1}`))
+    == "cohorts.2027-01-04.returning.D-1: its name must be a day since install, such as D0 or D7"
+  expect complaint(one_cohort(`"retruning": {}`))
+    == "cohorts.2027-01-04.retruning: line 1: retruning isn't allowed here. Did you mean returning?"
+  expect complaint(`{"cohorts": {"2027-02-30": {"installs": 1}}}`)
+    == "cohorts.2027-02-30: its name must be a date, such as 2026-01-02"
+  expect complaint(`{"cohorts": {}, "max_days_late": 0}`) == "max_days_late: must be at least 1"
+  expect complaint("\{\n\n,") == "must be JSON, but has a syntax error at line 3, column 1"
+}
+
+test "nothing can be stated twice" {
+  expect complaint(one_cohort(`"returning": {"D1": 1, "D1": 2}`))
+    == "cohorts.2027-01-04.returning.D1: appears twice"
+  expect complaint(one_cohort(`"returning": {"D1": 1, "D01": 2}`))
+    == "cohorts.2027-01-04.returning.D01: its name must be a day since install, such as D0 or D7"
+  expect complaint(`{"cohorts": {"2027-01-04": {"installs": 1}, "2027-01-04": {"installs": 2}}}`)
+    == "cohorts.2027-01-04: appears twice"
+  expect complaint(`{"tutorial_steps": ["a", "a"], "cohorts": {}}`)
+    == "tutorial_steps lists a twice"
+}
+
+test "a cohort states every tutorial step, and no others" {
+  expect complaint(one_cohort(`"tutorial": {"move": 1}`))
+    == "cohorts.2027-01-04.tutorial.move: isn't one of tutorial_steps"
+  expect complaint(`{"tutorial_steps": ["move"], "cohorts": {"2027-01-04": {"installs": 1}}}`)
+    == "cohorts.2027-01-04.tutorial.move: is needed"
+}
+
+test "dates and totals have to fit" {
+  expect complaint(`{"cohorts": {"9999-12-28": {"installs": 1}}}`) == "accepted"
+  expect complaint(`{"cohorts": {"9999-12-29": {"installs": 1}}}`)
+    == "D0 of cohorts.9999-12-29, plus max_days_late, is after the year 9999"
+
+  most = `"spending": {"D0": {"payers": 1, "cents": 9223372036854775807}`
+  expect complaint(one_cohort(most + "}")) == "accepted"
+  expect complaint(one_cohort(most + `, "D1": {"payers": 1, "cents": 1}}`))
+    == "the cents add up to more than 9223372036854775807"
+}
+
+test "a damaged file is read or refused, without a panic" (position: u16, new_byte: u8?) {
+  var source =
+    one_cohort(`"returning": {"D1": 4}, "spending": {"D1": {"payers": 2, "cents": 9}}`).into_bytes()
+  at = Int(position) % source.size
+  if new_byte is some(byte) { source[at] = byte } else { source.truncate(at) }
+  expect not complaint(source.utf8_lossy()).is_empty()
+}
