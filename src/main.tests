@@ -4,6 +4,9 @@ import server/scenarios { CommandResult, run_command }
 const small = `{"cohorts": {"2027-01-04": {"installs": 3, "returning": {"D1": 2},`
   + `"spending": {"D1": {"payers": 1, "cents": 499}}}}}`
 
+const contradictory = `{"cohorts": {"2027-01-05": {"installs": 3, "payers": 1},`
+  + `"2027-01-04": {"installs": 3, "returning": {"D1": 4}}}}`
+
 // Runs a test's commands on a machine whose file targets.json holds `source`.
 fn with_targets(source: Str, scene: fn()) {
   scenarios.run(main, autostart: false, files: [("targets.json", source)], scene)
@@ -12,7 +15,7 @@ fn with_targets(source: Str, scene: fn()) {
 test "check sums up the targets" with scenarios {
   with_targets(small, () => {
     expect run_command("check targets.json")
-      == CommandResult { stdout: "The targets ask for 3 players and 499 cents.\n" }
+      == CommandResult { stdout: "The targets can be met, with 3 players and 499 cents.\n" }
   })
 }
 
@@ -22,5 +25,16 @@ test "targets that can't be read exit with 2" with scenarios {
       == CommandResult { exit_code: 2, stderr: "invent-players: \"x\": no such file or folder\n" }
     expect run_command("check targets.json")
       == CommandResult { exit_code: 2, stderr: "invent-players: cohorts: is needed\n" }
+  })
+}
+
+test "check names every contradiction, and exits with 1" with scenarios {
+  with_targets(contradictory, () => {
+    expect run_command("check targets.json") == CommandResult {
+      exit_code: 1,
+      stderr: "cohorts.2027-01-04: returning.D1 (4) is more than installs (3)\n"
+        + "cohorts.2027-01-05: payers (1) is more than all the payers under spending (0)\n"
+        + "invent-players: the targets have 2 contradictions\n",
+    }
   })
 }

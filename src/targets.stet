@@ -32,3 +32,8 @@ pub data Day { age: Size, players: Count, payers: Count = 0, cents: Cents = 0 }
 pub fn Targets.players(self) -> Int { @cohorts.sum(cohort => cohort.installs) }
 
 pub fn Targets.cents(self) -> Int { @cohorts.sum(cohort => cohort.days.sum(day => day.cents)) }
+
+// Counts each player once for every day on which they play.
+pub fn Targets.days_played(self) -> Int {
+  @cohorts.sum(cohort => cohort.days.sum(day => day.players))
+}

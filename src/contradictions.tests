@@ -1,0 +1,77 @@
+import ./targets_file
+
+fn reported(source: Str) -> List<Text> {
+  stated = targets_file.parse(source)
+  refuse_any(stated) catch e { return e.messages }
+  []
+}
+
+// Returns what's reported for a cohort of ten installs.
+fn of_ten(fields: Str, steps: Str = "") -> List<Text> {
+  cohorts = `"cohorts": {"2027-01-04": {"installs": 10, ` + fields + "}}"
+  reported(`{"tutorial_steps": [` + steps + "], " + cohorts + "}")
+    .map(message => message.replace("cohorts.2027-01-04: ", ""))
+}
+
+test "figures that only just fit are accepted" {
+  expect of_ten(`"tutorial": {"a": 10, "b": 10}`, steps: `"a", "b"`).is_empty()
+  expect of_ten(
+    `"returning": {"D0": 10, "D1": 10}, "spending": {"D1": {"payers": 10, "cents": 10}},`
+      + `"payers": 10`
+  ).is_empty()
+}
+
+test "retention may rise, since a player can skip a day" {
+  expect of_ten(`"returning": {"D1": 0, "D2": 10}`).is_empty()
+}
+
+test "a funnel can't grow" {
+  expect of_ten(`"tutorial": {"a": 11, "b": 4, "c": 5}`, steps: `"a", "b", "c"`) == [
+    "tutorial.a (11) is more than installs (10)",
+    "tutorial.c (5) is more than the step before it, tutorial.b (4)",
+  ]
+}
+
+test "only those who installed can play" {
+  expect of_ten(`"returning": {"D0": 9, "D7": 11}`) == [
+    "returning.D0 (9) differs from installs (10), but installing counts as playing",
+    "returning.D7 (11) is more than installs (10)",
+  ]
+}
+
+test "only those who play can pay" {
+  expect of_ten(`"spending": {"D0": {"payers": 11, "cents": 99}, "D2": {"payers": 1, "cents": 9}}`)
+    == [
+      "spending.D0.payers (11) is more than installs (10), but only those who play can pay",
+      "spending.D2.payers (1) is more than returning.D2 (0), but only those who play can pay",
+    ]
+}
+
+test "payers need cents, and cents need payers" {
+  expect of_ten(`"spending": {"D0": {"payers": 3, "cents": 2}}`) == [
+    "spending.D0.payers (3) is more than spending.D0.cents (2), but a payer spends at least a cent",
+  ]
+  expect of_ten(`"spending": {"D0": {"payers": 0, "cents": 1}}`)
+    == ["spending.D0.cents (1) can't be spent by spending.D0.payers (0)"]
+}
+
+test "a cohort's payers have to fit its days' payers" {
+  expect of_ten(`"payers": 2, "spending": {"D0": {"payers": 3, "cents": 9}}`)
+    == ["spending.D0.payers (3) is more than the whole cohort's payers (2)"]
+  expect of_ten(`"payers": 11, "spending": {"D0": {"payers": 3, "cents": 9}}`) == [
+    "payers (11) is more than installs (10)",
+    "payers (11) is more than all the payers under spending (3)",
+  ]
+}
+
+test "noise needs events" {
+  expect reported(`{"cohorts": {}, "duplicates": 1}`)
+    == ["duplicates (1) has nothing to copy, as there are no installs"]
+
+  cohorts = `{"cohorts": {"2027-01-04": {"installs": 2, "returning": {"D1": 1}}},`
+  expect reported(cohorts + `"late_uploads": 3, "duplicates": 999}`).is_empty()
+  expect reported(cohorts + `"late_uploads": 4}`) == [
+    "late_uploads (4) is more than all installs and returning players (3), "
+      + "but each takes one player's day",
+  ]
+}
