@@ -22,18 +22,23 @@ pub spec fn is_consistent(cohort: Cohort) -> Bool {
   (every i, step in cohort.steps {
     step.players <= if i == 0 { cohort.installs } else { cohort.steps[i - 1].players }
   })
-    and (every day in cohort.days { is_consistent_day(cohort, day) })
+    and (every day in cohort.days {
+      is_consistent_day(day, cohort.installs) and fits_payers(day, cohort)
+    })
     and if cohort.payers is some(payers) {
       payers <= cohort.installs and payers <= cohort.days.sum(day => day.payers)
     }
 }
 
-pub spec fn is_consistent_day(cohort: Cohort, day: Day) -> Bool {
-  day.payers <= day.players <= cohort.installs
-    and (day.age > 0 or day.players == cohort.installs)
+pub spec fn is_consistent_day(day: Day, installs: Int) -> Bool {
+  day.payers <= day.players <= installs
+    and (day.age > 0 or day.players == installs)
     and day.payers <= day.cents
     and (day.payers > 0 or day.cents == 0)
-    and if cohort.payers is some(payers) { day.payers <= payers }
+}
+
+spec fn fits_payers(day: Day, cohort: Cohort) -> Bool {
+  if cohort.payers is some(payers) { day.payers <= payers }
 }
 
 // Fails with every contradiction, so that the analyst can mend them all at once.
@@ -73,7 +78,7 @@ fn conflicts(cohort: Cohort) -> List<Conflict> {
 }
 
 fn day_conflicts(cohort: Cohort, day: Day) -> List<DayConflict> {
-  claim result.is_empty() == is_consistent_day(cohort, day)
+  claim result.is_empty() == (is_consistent_day(day, cohort.installs) and fits_payers(day, cohort))
 
   var found = List<DayConflict>()
   if day.age == 0 and day.players != cohort.installs { found.push(:install_day_differs) }
