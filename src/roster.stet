@@ -144,3 +144,52 @@ fn draw_day(edit rng: Rng, day: Day, payers: [Bool]) -> RosterDay {
   others = choose(edit rng, everyone_but(payers), day.players - day.payers)
   RosterDay { plays: join(payers, others), cents: shares.deal(edit rng, day.cents, payers) }
 }
+
+// Targets are never wrongly refused: if any players at all add up to them, they're consistent.
+pub proof fn what_can_be_met_is_consistent(roster: Roster, cohort: Cohort) {
+  require meets(roster, cohort)
+  claim is_consistent(cohort)
+
+  prove every i, day in cohort.days { is_consistent_day(day, cohort.installs) } by {
+    met_day_is_consistent(roster.days[i], day, cohort.installs)
+  }
+
+  prove every i, day in cohort.days { day.payers <= ever_paid(roster.days, cohort.installs) } by {
+    daily_payers_have_paid(roster.days, i, cohort.installs)
+  }
+
+  payers_within_daily_sum(roster.days, cohort.days, cohort.installs)
+}
+
+proof fn met_day_is_consistent(day: RosterDay, target: Day, installs: Int) {
+  require meets_day(day, target, installs)
+  claim is_consistent_day(target, installs)
+}
+
+proof fn daily_payers_have_paid(days: [RosterDay], i: Int, players: Int) {
+  require 0 <= i < days.size and 0 <= players <= days[i].cents.size
+  claim days[i].cents[..players].count(cents => cents > 0) <= ever_paid(days, players)
+
+  if players > 0 { daily_payers_have_paid(days, i, players - 1) }
+}
+
+proof fn payers_within_daily_sum(days: [RosterDay], stated: [Day], installs: Int) {
+  require installs >= 0 and days.size == stated.size
+  require every i, day in days { meets_day(day, stated[i], installs) }
+  claim ever_paid(days, installs) <= stated.sum(day => day.payers)
+
+  if days.size > 0 {
+    last = days.size - 1
+    payers_within_daily_sum(days[..last], stated[..last], installs)
+    last_day_adds_only_its_payers(days, installs)
+  }
+}
+
+proof fn last_day_adds_only_its_payers(days: [RosterDay], players: Int) {
+  require days.size > 0 and 0 <= players <= days[days.size - 1].cents.size
+  claim ever_paid(days, players)
+    <= ever_paid(days[..days.size - 1], players)
+      + days[days.size - 1].cents[..players].count(cents => cents > 0)
+
+  if players > 0 { last_day_adds_only_its_payers(days, players - 1) }
+}
