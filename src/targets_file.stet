@@ -8,7 +8,7 @@ pub data Malformed { message: Text }
 
 data StatedTargets is Json {
   seed: Int = 1,
-  tutorial_steps: List<StepName> = [],
+  tutorial_steps: StepNames = [],
   cohorts: Map<time.Date, StatedCohort>,
   duplicates: Count = 0,
   late_uploads: Count = 0,
@@ -26,6 +26,9 @@ data StatedCohort {
 data Spending { payers: Count, cents: Cents }
 
 type StepName = Text where not it.is_blank(), "can't be blank"
+
+// A player may pass every step in one day, and each event takes a millisecond of its own.
+type StepNames = List<StepName> where it.size <= 86_000_000
 
 // A day since install, such as D7.
 data DayName { age: Size }
