@@ -30,7 +30,7 @@ spec fn meets_days(days: [RosterDay], cohort: Cohort) -> Bool {
     and if cohort.payers is some(payers) { ever_paid(days, cohort.installs) == payers }
 }
 
-spec fn meets_day(day: RosterDay, target: Day, installs: Int) -> Bool {
+pub spec fn meets_day(day: RosterDay, target: Day, installs: Int) -> Bool {
   day.plays.size == installs
     and day.cents.size == installs
     and headcount(day.plays) == target.players
@@ -41,11 +41,11 @@ spec fn meets_day(day: RosterDay, target: Day, installs: Int) -> Bool {
     }
 }
 
-spec fn has_paid(days: [RosterDay], player: Int) -> Bool {
+pub spec fn has_paid(days: [RosterDay], player: Int) -> Bool {
   any day in days { 0 <= player < day.cents.size and day.cents[player] > 0 }
 }
 
-spec fn ever_paid(days: [RosterDay], installs: Int) -> Int {
+pub spec fn ever_paid(days: [RosterDay], installs: Int) -> Int {
   range_list(0, installs).count(player => has_paid(days, player))
 }
 
