@@ -19,6 +19,18 @@ pub data Event {
   action: Action,
 }
 
+pub type Kind = install | session_start | tutorial_step | purchase | session_end
+
+pub fn Action.kind(self) -> Kind {
+  match self {
+    :install => :install
+    :session_start => :session_start
+    :tutorial_step(_) => :tutorial_step
+    :purchase(_) => :purchase
+    :session_end => :session_end
+  }
+}
+
 pub fn Action.cents(self) -> Cents {
   if self is :purchase(cents) { cents } else { 0 }
 }

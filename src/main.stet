@@ -1,16 +1,25 @@
 // The command line: it reads the targets, and turns each kind of failure into an exit code.
 import cli
+import error
 import io
 import system
 import ./contradictions
+import ./dataset
+import ./output
 import ./targets { Targets }
 import ./targets_file
 
 // Invents players whose game events add up to stated retention, funnel and spending figures.
 type Command =
-  | check(targets: cli.File)  // say whether the targets can be met
+  | check(targets: cli.File)               // say whether the targets can be met
+  | generate(targets: cli.File, Generate)  // write the event files and the expected tables
+
+data Generate {
+  out: cli.File,  // the folder to write, which has to be new or empty
+}
 
 Command is cli.Cli
+Generate is cli.Cli { out as "-o --out FOLDER" }
 
 fn describe(stated: Targets) -> Text {
   players = stated.players().with_noun("player", "players")
@@ -22,6 +31,25 @@ fn check(file: Path) {
   stated = targets_file.parse(io.read_text(file))
   contradictions.refuse_any(stated)
   Console.print("The targets can be met, with {describe(stated)}.")
+}
+
+fn generate(file: Path, folder: Path) {
+  claim before output.save(_, _, _, _) { contradictions.refuse_any returned _ }
+
+  source = io.read_text(file)
+  stated = targets_file.parse(source)
+  delivered = dataset.invent(stated)
+  output.save(folder, source, stated.step_names, delivered)
+  Console.print(
+    "Wrote {describe(stated)}, in {delivered.size.with_noun("line", "lines")} of events."
+  )
+}
+
+fn run(command: Command) {
+  match command {
+    :check(file) => check(file.path())
+    :generate(file, options) => generate(file.path(), options.out.path())
+  }
 }
 
 fn report(exit_code: u8, message: Str) -> u8 {
@@ -40,14 +68,9 @@ fn main() -> u8 {
       contradictions.Contradictory(e) => report_contradictions(e.messages)
       io.Error(e) => report(2, "{e}")
       targets_file.Malformed(e) => report(2, e.message)
+      error.Error(e) => report(3, "can't write the output: {e.detail()}")
     }
   }
 
   0
-}
-
-fn run(command: Command) {
-  match command {
-    :check(file) => check(file.path())
-  }
 }

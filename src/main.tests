@@ -1,5 +1,7 @@
 // These tests run the real main on a simulated machine.
-import server/scenarios { CommandResult, run_command }
+import server/scenarios {
+  CommandResult, check_all_or_nothing, check_concurrent, read_file, run_command, write_file,
+}
 
 const small = `{"cohorts": {"2027-01-04": {"installs": 3, "returning": {"D1": 2},`
   + `"spending": {"D1": {"payers": 1, "cents": 499}}}}}`
@@ -36,5 +38,45 @@ test "check names every contradiction, and exits with 1" with scenarios {
         + "cohorts.2027-01-05: payers (1) is more than all the payers under spending (0)\n"
         + "invent-players: the targets have 2 contradictions\n",
     }
+  })
+}
+
+test "generate writes a file for each date, and keeps the targets" with scenarios {
+  with_targets(small, () => {
+    expect run_command("generate targets.json --out o").stdout
+      .starts_with("Wrote 3 players and 499")
+    expect read_file("o/targets.json") == small
+    expect read_file("o/events/2027-01-04.jsonl")?.count(`"install"`) == 3
+    expect read_file("o/events/2027-01-05.jsonl")?.count(`"install"`) == 0
+  })
+}
+
+test "generate writes nothing for contradictory targets" with scenarios {
+  with_targets(contradictory, () => {
+    expect run_command("generate targets.json --out o") == run_command("check targets.json")
+    expect read_file("o/targets.json") is none
+  })
+}
+
+test "generate leaves a folder that has files in it alone" with scenarios {
+  with_targets(small, () => {
+    write_file("o/mine", "precious")
+    expect run_command("generate targets.json --out o") == CommandResult {
+      exit_code: 3,
+      stderr: "invent-players: can't write the output: \"o\": it already exists\n",
+    }
+
+    expect read_file("o/mine") == "precious" and read_file("o/targets.json") is none
+  })
+}
+
+test "whatever fails, the folder is whole or missing" with scenarios {
+  with_targets(small, () => check_all_or_nothing("generate targets.json --out o"))
+}
+
+test "two runs at once don't mix their files" with scenarios {
+  with_targets(small, () => {
+    write_file("other.json", small.replace("499", "5"))
+    check_concurrent("generate targets.json --out o", "generate other.json --out o", busy: ["busy"])
   })
 }

@@ -1,0 +1,26 @@
+// Writes the output folder, which appears whole or not at all, and never replaces any file.
+import file_trees
+import system
+import ./deliveries { Delivery }
+import ./event_lines
+import ./events { date_of, day_of }
+
+// `source` is the text of the targets, which is kept so that the folder can be made again.
+pub fn save(folder: Path, source: Str, step_names: [Text], delivered: [Delivery]) {
+  options = system.TreeOptions {
+    max_total_bytes: Size.largest(),
+    max_entries: Size.largest(),
+    mode: 0o666,
+    allow_empty_target: true,
+  }
+
+  file_trees.save_tree_with(folder, options, tree => {
+    tree.add_file("targets.json", fill: add => add(source))
+    tree.add_folder("events")
+    for arrivals in delivered.chunks_by(delivery => day_of(delivery.received)) {
+      tree.add_file("events/{date_of(day_of(arrivals[0].received))}.jsonl", fill: add => {
+        for delivery in arrivals { add(event_lines.line(delivery, step_names)) }
+      })
+    }
+  })
+}
