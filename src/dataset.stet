@@ -19,7 +19,7 @@ pub fn invent(stated: Targets) -> List<Delivery> {
   }
 
   var rng = random.stream(stated.seed, delivery_stream)
-  var delivered = deliveries.deliver(edit rng, played)
+  var delivered = deliveries.deliver(edit rng, played, stated.noise)
   delivered.sort_by_int(delivery => delivery.received.ms())
   delivered
 }
