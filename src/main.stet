@@ -38,11 +38,10 @@ fn generate(file: Path, folder: Path) {
 
   source = io.read_text(file)
   stated = targets_file.parse(source)
-  delivered = dataset.invent(stated)
-  output.save(folder, source, stated.step_names, delivered)
-  Console.print(
-    "Wrote {describe(stated)}, in {delivered.size.with_noun("line", "lines")} of events."
-  )
+  made = dataset.invent(stated)
+  output.save(folder, source, stated.step_names, made)
+  lines = made.delivered.size.with_noun("line", "lines")
+  Console.print("Wrote {describe(stated)}, in {lines} of events.")
 }
 
 fn run(command: Command) {

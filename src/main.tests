@@ -46,6 +46,8 @@ test "generate writes a file for each date, and keeps the targets" with scenario
     expect run_command("generate targets.json --out o").stdout
       .starts_with("Wrote 3 players and 499")
     expect read_file("o/targets.json") == small
+    expect read_file("o/expected/cohorts.csv")
+      == "install_date,installs,payers,percent_paying,cents\n2027-01-04,3,1,33.33,499\n"
     expect read_file("o/events/2027-01-04.jsonl")?.count(`"install"`) == 3
     expect read_file("o/events/2027-01-05.jsonl")?.count(`"install"`) == 0
   })

@@ -1,12 +1,12 @@
 // Writes the output folder, which appears whole or not at all, and never replaces any file.
 import file_trees
 import system
-import ./deliveries { Delivery }
+import ./dataset { Dataset }
 import ./event_lines
 import ./events { date_of, day_of }
 
 // `source` is the text of the targets, which is kept so that the folder can be made again.
-pub fn save(folder: Path, source: Str, step_names: [Text], delivered: [Delivery]) {
+pub fn save(folder: Path, source: Str, step_names: [Text], made: Dataset) {
   options = system.TreeOptions {
     max_total_bytes: Size.largest(),
     max_entries: Size.largest(),
@@ -16,8 +16,12 @@ pub fn save(folder: Path, source: Str, step_names: [Text], delivered: [Delivery]
 
   file_trees.save_tree_with(folder, options, tree => {
     tree.add_file("targets.json", fill: add => add(source))
+    for expected in made.tables {
+      tree.add_file("expected/{expected.name}.csv", fill: add => add(expected.text))
+    }
+
     tree.add_folder("events")
-    for arrivals in delivered.chunks_by(delivery => day_of(delivery.received)) {
+    for arrivals in made.delivered.chunks_by(delivery => day_of(delivery.received)) {
       tree.add_file("events/{date_of(day_of(arrivals[0].received))}.jsonl", fill: add => {
         for delivery in arrivals { add(event_lines.line(delivery, step_names)) }
       })

@@ -1,0 +1,59 @@
+import ./samples { Person }
+import ./targets { Noise }
+import ./targets_file
+
+fn Dataset.rows(self, name: Str) -> List<Str> {
+  found = @tables.first_where(each => each.name == name) else panic("there's no such table")
+  copy found.text.lines()[1..]
+}
+
+test "the tables show the stated figures, whatever the seed and the noise" (seed: Int) {
+  source = `{"tutorial_steps": ["move", "aim, fire"], "duplicates": 40, "late_uploads": 13,`
+    + `"cohorts": {"2027-01-03": {"installs": 0, "tutorial": {"move": 0, "aim, fire": 0}},`
+    + `"2027-01-04": {"installs": 8, "returning": {"D1": 3, "D3": 2},`
+    + `"tutorial": {"move": 6, "aim, fire": 4}, "payers": 3,`
+    + `"spending": {"D0": {"payers": 2, "cents": 598}, "D3": {"payers": 2, "cents": 2}}}}}`
+  made = invent(Targets { ..targets_file.parse(source), seed })
+
+  expect made.rows("retention") == [
+    "2027-01-03,0,0,0,",
+    "2027-01-04,0,8,8,100.00",
+    "2027-01-04,1,8,3,37.50",
+    "2027-01-04,3,8,2,25.00",
+  ]
+  expect made.rows("funnel")[2..]
+    == ["2027-01-04,move,6,75.00,75.00", `2027-01-04,"aim, fire",4,50.00,66.67`]
+  expect made.rows("spending")[2..] == ["2027-01-04,1,0,0,0,598", "2027-01-04,3,2,2,2,600"]
+  expect made.rows("cohorts") == ["2027-01-03,0,0,,0", "2027-01-04,8,3,37.50,600"]
+  expect made.rows("daily").size == 5 and made.rows("daily")[3] == "2027-01-06,0,0,0,0,0,0"
+}
+
+test "no cohorts give no events and empty tables" {
+  made = invent(targets_file.parse(`{"cohorts": {}}`))
+  expect made.delivered.is_empty() and made.tables.all(each => each.text.lines().size == 1)
+}
+
+test "neither noise nor another cohort changes what a player does" (
+  first: Person,
+  others: List<Person>,
+  seed: Int,
+) {
+  people = others + [first]
+  clean = Targets {
+    seed,
+    step_names: ["step0", "step1", "step2"],
+    cohorts: [samples.cohort_of(people, "2027-01-04", true)],
+    noise: Noise { duplicates: 0, late_uploads: 0, max_days_late: 1 },
+  }
+
+  noise = Noise { duplicates: 9, late_uploads: people.size, max_days_late: 5 }
+  earlier = samples.cohort_of(people, "2027-01-03", false)
+
+  expect events_of(Targets { ..clean, noise }) == events_of(clean)
+  expect events_of(Targets { ..clean, cohorts: [earlier, clean.cohorts[0]] })
+    .has_all(events_of(clean))
+}
+
+fn events_of(stated: Targets) -> Set<Event> {
+  Set.of(invent(stated).delivered.map(delivery => delivery.event))
+}
