@@ -27,3 +27,17 @@ expect_text err 'no such file or folder'
 
 expect_exit 0 "$PROGRAM" --help
 expect_text out usage
+
+# The copy of the targets in one run's folder makes the same files again, even in an empty folder.
+expect_exit 0 "$PROGRAM" generate "$(dirname "$0")/../examples/launch.json" --out first
+mkdir second
+expect_exit 0 "$PROGRAM" generate first/targets.json -o second/
+diff -r first second
+
+expect_exit 3 "$PROGRAM" generate targets.json --out first
+expect_text err 'already exists'
+diff -r first second
+
+echo '{"cohorts": {}, "duplicates": 1}' > contradictory.json
+expect_exit 1 "$PROGRAM" generate contradictory.json --out third
+test ! -e third
