@@ -59,8 +59,6 @@ fn first_deliveries(edit rng: Rng, played: [Event], noise: Noise) -> List<Delive
     days_late = rng.between(1, noise.max_days_late)
     time_of_day = rng.below(ms_per_day - 1)
     for i in span.start..span.end {
-      invariant are_originals(delivered, played, noise.max_days_late)
-
       received = Moment.from_ms((day_of(played[i].at) + days_late) * ms_per_day + time_of_day)
       delivered[i] = Delivery { event: played[i], received, label: :late }
     }

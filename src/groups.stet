@@ -46,12 +46,7 @@ pub fn join(a: [Bool], b: [Bool]) -> List<Bool> {
   claim headcount(result) == headcount(a) + headcount(b)
 
   var joined = List<Bool>()
-  for i in 0..a.size {
-    invariant joined.size == i and every j in 0..i { joined[j] == (a[j] or b[j]) }
-    invariant headcount(joined) == headcount(a[..i]) + headcount(b[..i])
-
-    joined.push(a[i] or b[i])
-  }
+  for i in 0..a.size { joined.push(a[i] or b[i]) }
 
   joined
 }

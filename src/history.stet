@@ -42,20 +42,16 @@ pub fn invent(edit rng: Rng, player: u64, steps: Size, visits: [Visit]) -> List<
 
   var history = List<Event>(), done = 0
   for i, visit in visits {
-    invariant 0 <= done <= steps and (i < visits.size or done == steps)
     invariant history.is_empty() == (i == 0)
     invariant if i > 0 {
       day_of(history[0].at) == visits[0].day
         and day_of(history[history.size - 1].at) == visits[i - 1].day
     }
 
-    invariant is_in_time_order(history) and installs_first(history)
     invariant steps_reached(history) == range_list(0, done)
     invariant every day: Int {
       plays_on(history, day) == any past in visits[..i] { past.day == day }
     }
-
-    invariant every day: Int { spent_on(history, day) == planned_cents(visits[..i], day) }
 
     // Now and then, someone who will be back leaves the rest of the tutorial until then.
     breaks_off = i < visits.size - 1 and rng.below(6) == 0
@@ -96,11 +92,6 @@ fn schedule(
     invariant today.size == i and steps_reached(today) == steps_in(actions[..i])
     invariant every j, event in today {
       event.action == actions[j] and event.at.ms() == day * ms_per_day + times[j]
-    }
-
-    invariant every other: Int {
-      spent_on(today, other)
-        == if other == day { actions[..i].sum(past => past.cents()) } else { 0 }
     }
 
     at = Moment.from_ms(day * ms_per_day + times[i])

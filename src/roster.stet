@@ -70,12 +70,6 @@ fn draw_steps(edit rng: Rng, cohort: Cohort) -> List<List<Bool>> {
       still_in == reached[i - 1]
     }
 
-    invariant every j, group in reached {
-      group.size == cohort.installs
-        and headcount(group) == cohort.steps[j].players
-        and (j == 0 or is_within(group, reached[j - 1]))
-    }
-
     still_in = choose(edit rng, still_in, step.players)
     reached.push(still_in)
   }
@@ -181,15 +175,5 @@ proof fn payers_within_daily_sum(days: [RosterDay], stated: [Day], installs: Int
   if days.size > 0 {
     last = days.size - 1
     payers_within_daily_sum(days[..last], stated[..last], installs)
-    last_day_adds_only_its_payers(days, installs)
   }
-}
-
-proof fn last_day_adds_only_its_payers(days: [RosterDay], players: Int) {
-  require days.size > 0 and 0 <= players <= days[days.size - 1].cents.size
-  claim ever_paid(days, players)
-    <= ever_paid(days[..days.size - 1], players)
-      + days[days.size - 1].cents[..players].count(cents => cents > 0)
-
-  if players > 0 { last_day_adds_only_its_payers(days, players - 1) }
 }

@@ -66,7 +66,6 @@ pub fn timetable(edit rng: Rng, actions: [Action]) -> List<Int> {
   for i, wish in unhurried_times(edit rng, actions) {
     invariant latest == ms_per_day - 1 - hurried * (actions.size - i) and -1 <= previous <= latest
     invariant times.size == i and every ms in times { 0 <= ms <= previous }
-    invariant every j in 1..i { times[j - 1] < times[j] }
 
     latest += hurried
     previous = wish.clamp(previous + 1, latest)

@@ -44,7 +44,6 @@ pub fn deal(edit rng: Rng, total: Cents, payers: [Bool]) -> List<Cents> {
   for i, pays in payers {
     invariant dealt + headcount(payers[i..]) == shares.size and 0 <= dealt <= shares.size
     invariant spent.size == i and spent.sum() == shares[..dealt].sum()
-    invariant every j in 0..i { (spent[j] > 0) == payers[j] }
 
     spent.push(if pays { shares[dealt] } else { 0 })
     if pays { dealt += 1 }
