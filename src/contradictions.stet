@@ -41,11 +41,16 @@ spec fn fits_payers(day: Day, cohort: Cohort) -> Bool {
   if cohort.payers is some(payers) { day.payers <= payers }
 }
 
+spec fn noise_fits(stated: Targets) -> Bool {
+  (stated.noise.duplicates == 0 or stated.cohorts.sum(cohort => cohort.installs) > 0)
+    and stated.noise.late_uploads
+      <= stated.cohorts.sum(cohort => cohort.days.sum(day => day.players))
+}
+
 // Fails with every contradiction, so that the analyst can mend them all at once.
 pub fn refuse_any(stated: Targets) {
-  claim if succeeds {
-    every cohort in stated.cohorts { is_consistent(cohort) }
-  }
+  claim succeeds
+    == (noise_fits(stated) and every cohort in stated.cohorts { is_consistent(cohort) })
 
   var messages = List<Text>()
   for cohort in stated.cohorts {
