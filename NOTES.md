@@ -23,3 +23,27 @@
    changes what a player did.
 6. The same targets and seed give me the same files.
 7. I get the whole output folder or none of it, and none of my files is overwritten.
+
+## Other rules that a user would notice
+- Retention may rise from one day to the next, since a player can skip days.
+- `returning.D0` may be stated, but has to equal `installs`.
+- A payer plays on the day of the purchase, and a purchase is at least one cent.
+- There can't be more late uploads than installs plus returning players, nor duplicates without an
+  install. One event may be duplicated several times.
+- A misspelled or repeated name in the targets is refused. Only the first such mistake is reported.
+- A count is at most 4,294,967,295, all the cents together fit in a signed 64-bit number, a tutorial
+  has at most 86 million steps, and nothing can arrive after the year 9999.
+- A player has one to three sessions on a day of play, with at most one purchase in each. No session
+  crosses midnight: one that would is hurried to end by 23:59:59.999.
+- An install carries the id of the first session, which starts just after it.
+- Some players finish the tutorial on a later day. Those who finish, return and pay tend to be the
+  same people, and a few payers spend much of the money.
+- An event that's on time arrives within two seconds and on its own date, so neighbors can swap.
+- Where there are such events, the first five duplicates are a purchase, an install, a step, a
+  session's start and a session's end, and the first two late uploads hold a purchase and an install.
+- A duplicate differs from its original only in its label and a later `received_at`, which may be in
+  a later file.
+- Changing the noise or another cohort doesn't change what a cohort's players do.
+- A date on which nothing arrives has no event file. `daily.csv` has a row for every date from the
+  first that's stated to the last.
+- A percentage has two places and rounds halves up. A percentage of nobody is blank.
