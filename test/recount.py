@@ -12,6 +12,18 @@ from collections import defaultdict
 from datetime import date, timedelta
 from pathlib import Path
 
+# Each table's columns, in the order in which this script works out their figures.
+ACTIVITY = ["installs", "players", "sessions", "payers", "purchases", "cents"]
+COLUMNS = {
+    "daily": ["date", *ACTIVITY],
+    "daily_as_of": ["as_of", "date", *ACTIVITY],
+    "retention": ["install_date", "day", "installs", "players", "percent"],
+    "funnel": ["install_date", "step", "players", "percent_of_installs", "percent_of_previous"],
+    "spending": ["install_date", "day", "payers", "purchases", "cents", "cumulative_cents"],
+    "cohorts": ["install_date", "installs", "payers", "percent_paying", "cents"],
+    "files": ["date", "lines", "on_time", "late", "duplicate", "late_uploads"],
+}
+
 
 def day(timestamp):
     return timestamp[:10]
@@ -149,14 +161,15 @@ def check(name, targets):
 
     events = without_duplicates(lines, targets)
     check_histories(events, targets["tutorial_steps"])
-    names = ["daily", "daily_as_of", "retention", "funnel", "spending", "cohorts", "files"]
-    tables = {table: [] for table in names}
+    assert set(os.listdir(f"{name}/expected")) == {f"{table}.csv" for table in COLUMNS}
+    tables = {table: [] for table in COLUMNS}
     for installed, stated in sorted(targets["cohorts"].items()):
         add_cohort_rows(tables, installed, stated, targets["tutorial_steps"], events)
     add_calendar_rows(tables, lines, events)
     for table, rows in tables.items():
         with open(f"{name}/expected/{table}.csv", newline="", encoding="utf-8") as file:
-            written = list(csv.reader(file))[1:]
+            header, *written = csv.reader(file)
+        assert header == COLUMNS[table], (name, table, header)
         assert written == [[str(cell) for cell in row] for row in rows], (name, table)
 
 
