@@ -3,6 +3,11 @@ import ./targets { Cohort, Day, Targets }
 
 pub data Contradictory { messages: List<Text> }
 
+type Contradiction =
+  | in_cohort(Size, Conflict)  // This holds the cohort's position.
+  | nothing_to_duplicate
+  | too_many_late_uploads
+
 // A contradiction within one cohort. It holds the position of the step or the day that's at fault.
 type Conflict =
   | step_grows(Size)
@@ -19,15 +24,19 @@ type DayConflict =
   | cents_without_payers
 
 pub spec fn is_consistent(cohort: Cohort) -> Bool {
-  (every i, step in cohort.steps {
-    step.players <= if i == 0 { cohort.installs } else { cohort.steps[i - 1].players }
-  })
+  steps_shrink(cohort)
     and (every day in cohort.days {
       is_consistent_day(day, cohort.installs) and fits_payers(day, cohort)
     })
     and if cohort.payers is some(payers) {
       payers <= cohort.installs and payers <= cohort.days.sum(day => day.payers)
     }
+}
+
+spec fn steps_shrink(cohort: Cohort) -> Bool {
+  every i, step in cohort.steps {
+    step.players <= if i == 0 { cohort.installs } else { cohort.steps[i - 1].players }
+  }
 }
 
 pub spec fn is_consistent_day(day: Day, installs: Int) -> Bool {
@@ -47,30 +56,126 @@ spec fn noise_fits(stated: Targets) -> Bool {
       <= stated.cohorts.sum(cohort => cohort.days.sum(day => day.players))
 }
 
+pub spec fn can_be_met(stated: Targets) -> Bool {
+  noise_fits(stated) and every cohort in stated.cohorts { is_consistent(cohort) }
+}
+
+// The figures that the contradiction names do disagree, whatever the other figures are.
+spec fn is_real(contradiction: Contradiction, stated: Targets) -> Bool {
+  match contradiction {
+    :in_cohort(i, conflict) =>
+      i < stated.cohorts.size and is_real_conflict(conflict, stated.cohorts[i])
+    :nothing_to_duplicate => stated.noise.duplicates > 0
+      and every cohort in stated.cohorts { cohort.installs == 0 }
+    :too_many_late_uploads =>
+      stated.noise.late_uploads > stated.cohorts.sum(cohort => cohort.days.sum(day => day.players))
+  }
+}
+
+spec fn is_real_conflict(conflict: Conflict, cohort: Cohort) -> Bool {
+  match conflict {
+    :step_grows(i) => i < cohort.steps.size
+      and cohort.steps[i].players
+        > if i == 0 { cohort.installs } else { cohort.steps[i - 1].players }
+    :on_day(i, on_day) => i < cohort.days.size and is_real_on(cohort.days[i], on_day, cohort)
+    :payers_above_installs => cohort.payers is some(payers) and payers > cohort.installs
+    :payers_above_daily_sum =>
+      cohort.payers is some(payers) and payers > cohort.days.sum(day => day.payers)
+  }
+}
+
+spec fn is_real_on(day: Day, conflict: DayConflict, cohort: Cohort) -> Bool {
+  match conflict {
+    :install_day_differs => day.age == 0 and day.players != cohort.installs
+    :players_above_installs => day.age > 0 and day.players > cohort.installs
+    :payers_above_players => day.payers > day.players
+    :payers_above_cohort => not fits_payers(day, cohort)
+    :payers_without_cents => day.payers > day.cents
+    :cents_without_payers => day.payers == 0 and day.cents > 0
+  }
+}
+
 // Fails with every contradiction, so that the analyst can mend them all at once.
 pub fn refuse_any(stated: Targets) {
-  claim succeeds
-    == (noise_fits(stated) and every cohort in stated.cohorts { is_consistent(cohort) })
-
-  var messages = List<Text>()
-  for cohort in stated.cohorts {
-    messages.append(conflicts(cohort).map(conflict => describe(cohort, conflict)))
+  claim succeeds == can_be_met(stated)
+  claim if fails Contradictory { messages } {
+    messages == find_all(stated).map(found => describe(stated, found))
   }
 
-  messages.append(noise_messages(stated))
+  messages = find_all(stated).map(found => describe(stated, found))
   if not messages.is_empty() { fail Contradictory { messages } }
+}
+
+fn find_all(stated: Targets) -> List<Contradiction> {
+  claim result.is_empty() == can_be_met(stated)
+
+  // Each real contradiction is listed once, and nothing else is.
+  claim every each: Contradiction { result.has(each) == is_real(each, stated) }
+  claim result.all_distinct(each => each)
+
+  var found = List<Contradiction>()
+  for i, cohort in stated.cohorts {
+    invariant found.is_empty() == every past in stated.cohorts[..i] { is_consistent(past) }
+    invariant every each in found {
+      each is :in_cohort(at, _) and at < i and is_real(each, stated)
+    }
+
+    invariant every each: Contradiction {
+      if each is :in_cohort(at, _) and at < i and is_real(each, stated) { found.has(each) }
+    }
+
+    invariant found.all_distinct(each => each)
+
+    found.append(conflicts(cohort).map(conflict => Contradiction.in_cohort(i, conflict)))
+  }
+
+  if stated.noise.duplicates > 0 and stated.players() == 0 { found.push(:nothing_to_duplicate) }
+  if stated.noise.late_uploads > stated.days_played() { found.push(:too_many_late_uploads) }
+  found
 }
 
 fn conflicts(cohort: Cohort) -> List<Conflict> {
   claim result.is_empty() == is_consistent(cohort)
+  claim every each: Conflict { result.has(each) == is_real_conflict(each, cohort) }
+  claim result.all_distinct(each => each)
 
   var found = List<Conflict>()
   for i, step in cohort.steps {
+    invariant every each in found {
+      each is :step_grows(at) and at < i and is_real_conflict(each, cohort)
+    }
+
+    invariant every at in 0..i {
+      if is_real_conflict(:step_grows(at), cohort) { found.has(:step_grows(at)) }
+    }
+
+    invariant found.all_distinct(each => each)
+
     available = if i == 0 { cohort.installs } else { cohort.steps[i - 1].players }
     if step.players > available { found.push(:step_grows(i)) }
   }
 
   for i, day in cohort.days {
+    invariant every each in found {
+      (each is :step_grows(_) or (each is :on_day(at, _) and at < i))
+        and is_real_conflict(each, cohort)
+    }
+
+    invariant every at in 0..cohort.steps.size {
+      if is_real_conflict(:step_grows(at), cohort) { found.has(:step_grows(at)) }
+    }
+
+    invariant every each: Conflict {
+      if each is :on_day(at, _) and at < i and is_real_conflict(each, cohort) { found.has(each) }
+    }
+
+    invariant found.is_empty()
+      == (steps_shrink(cohort) and every past in cohort.days[..i] {
+        is_consistent_day(past, cohort.installs) and fits_payers(past, cohort)
+      })
+
+    invariant found.all_distinct(each => each)
+
     found.append(day_conflicts(cohort, day).map(conflict => Conflict.on_day(i, conflict)))
   }
 
@@ -84,6 +189,8 @@ fn conflicts(cohort: Cohort) -> List<Conflict> {
 
 fn day_conflicts(cohort: Cohort, day: Day) -> List<DayConflict> {
   claim result.is_empty() == (is_consistent_day(day, cohort.installs) and fits_payers(day, cohort))
+  claim every each: DayConflict { result.has(each) == is_real_on(day, each, cohort) }
+  claim result.all_distinct(each => each)
 
   var found = List<DayConflict>()
   if day.age == 0 and day.players != cohort.installs { found.push(:install_day_differs) }
@@ -95,8 +202,19 @@ fn day_conflicts(cohort: Cohort, day: Day) -> List<DayConflict> {
   found
 }
 
-// Names the figures on both sides of a conflict, as they're spelled in the targets file.
-fn describe(cohort: Cohort, conflict: Conflict) -> Text {
+// Names the figures on both sides of a contradiction, as they're spelled in the targets file.
+fn describe(stated: Targets, contradiction: Contradiction) -> Text {
+  match contradiction {
+    :in_cohort(i, conflict) => describe_conflict(stated.cohorts[i], conflict)
+    :nothing_to_duplicate =>
+      "duplicates ({stated.noise.duplicates}) has nothing to copy, as there are no installs"
+    :too_many_late_uploads =>
+      "late_uploads ({stated.noise.late_uploads}) is more than all installs and returning players "
+        + "({stated.days_played()}), but each takes one player's day"
+  }
+}
+
+fn describe_conflict(cohort: Cohort, conflict: Conflict) -> Text {
   installs = "installs ({cohort.installs})"
   reason = match conflict {
     :step_grows(0) => "{step_figure(cohort, 0)} is more than {installs}"
@@ -138,22 +256,4 @@ fn step_figure(cohort: Cohort, i: Size) -> Text {
 fn payers_figure(cohort: Cohort) -> Text {
   payers = cohort.payers else panic("a figure that isn't stated can't conflict")
   "payers ({payers})"
-}
-
-fn noise_messages(stated: Targets) -> List<Text> {
-  noise = stated.noise
-  days_played = stated.days_played()
-  var messages = List<Text>()
-  if noise.duplicates > 0 and stated.players() == 0 {
-    messages.push("duplicates ({noise.duplicates}) has nothing to copy, as there are no installs")
-  }
-
-  if noise.late_uploads > days_played {
-    messages.push(
-      "late_uploads ({noise.late_uploads}) is more than all installs and returning players "
-        + "({days_played}), but each takes one player's day"
-    )
-  }
-
-  messages
 }

@@ -75,3 +75,24 @@ test "noise needs events" {
       + "but each takes one player's day",
   ]
 }
+
+test "no contradiction hides another, on its day, in its cohort or in the noise" {
+  expect reported(
+    `{"tutorial_steps": ["a"], "duplicates": 7, "late_uploads": 6, "cohorts": {`
+      + `"2027-01-05": {"installs": 0, "tutorial": {"a": 0}, "payers": 1},`
+      + `"2027-01-04": {"installs": 0, "tutorial": {"a": 8}, "payers": 3, "returning": {"D9": 5},`
+      + `"spending": {"D9": {"payers": 6, "cents": 4}}}}}`
+  ).map(message => copy message.cut(',').0)
+    == [
+      "cohorts.2027-01-04: tutorial.a (8) is more than installs (0)",
+      "cohorts.2027-01-04: returning.D9 (5) is more than installs (0)",
+      "cohorts.2027-01-04: spending.D9.payers (6) is more than returning.D9 (5)",
+      "cohorts.2027-01-04: spending.D9.payers (6) is more than the whole cohort's payers (3)",
+      "cohorts.2027-01-04: spending.D9.payers (6) is more than spending.D9.cents (4)",
+      "cohorts.2027-01-04: payers (3) is more than installs (0)",
+      "cohorts.2027-01-05: payers (1) is more than installs (0)",
+      "cohorts.2027-01-05: payers (1) is more than all the payers under spending (0)",
+      "duplicates (7) has nothing to copy",
+      "late_uploads (6) is more than all installs and returning players (5)",
+    ]
+}
