@@ -1,6 +1,7 @@
 // The format of an event file, which has a JSON object on each line.
 import json { Json }
 import ./deliveries { Delivery, Label }
+import ./ids
 
 data Line is Json {
   event_id: Text,
@@ -16,11 +17,10 @@ data Line is Json {
 
 pub fn line(delivery: Delivery, step_names: [Text]) -> Text {
   event = delivery.event
-  player_id = "p{event.player.hex(16)}"
   json.encode(Line {
-    event_id: "{player_id}-e{event.number}",
-    session_id: "{player_id}-s{event.session}",
-    player_id,
+    event_id: ids.event_text(event.player, event.number),
+    session_id: ids.session_text(event.player, event.session),
+    player_id: ids.player_text(event.player),
     event: event.action.kind().name,
     step: event.action.step().map(step => copy step_names[step]),
     cents: if event.action is :purchase(cents) { cents } else { none },

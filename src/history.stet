@@ -16,6 +16,11 @@ pub spec fn installs_first(history: [Event]) -> Bool {
   every i, event in history { (event.action is :install) == (i == 0) }
 }
 
+// Every event has the player's id, and a number of its own.
+pub spec fn is_numbered(history: [Event], player: u64) -> Bool {
+  every i, event in history { event.player == player and event.number == i + 1 }
+}
+
 pub spec fn steps_reached(history: [Event]) -> [Int] {
   history.filter_map(event => event.action.step())
 }
@@ -33,6 +38,8 @@ pub fn invent(edit rng: Rng, player: u64, steps: Size, visits: [Visit]) -> List<
   proved require visits.size > 0 and every i in 1..visits.size { visits[i - 1].day < visits[i].day }
   claim result.size > 0 and day_of(result[0].at) == visits[0].day
   claim is_in_time_order(result) and installs_first(result)
+  claim is_numbered(result, player)
+  claim every event in result { event.action != :purchase(0) }
   claim steps_reached(result) == range_list(0, steps)
   claim every day: Int {
     plays_on(result, day) == any visit in visits { visit.day == day }
@@ -81,6 +88,7 @@ fn schedule(
 ) -> List<Event> {
   claim result.size == actions.size and is_in_time_order(result)
   claim every i, event in result { event.action == actions[i] and day_of(event.at) == day }
+  claim every i, event in result { event.player == player and event.number == first_number + i }
   claim steps_reached(result) == steps_in(actions)
   claim every other: Int {
     spent_on(result, other) == if other == day { actions.sum(action => action.cents()) } else { 0 }

@@ -1,11 +1,12 @@
 // Invents a history for each of a cohort's players.
 import random { Rng }
-import splitmix
 import ./contradictions { is_consistent }
 import ./events { Event, day_of }
 import ./history {
-  Visit, installs_first, is_in_time_order, planned_cents, plays_on, spent_on, steps_reached,
+  Visit, installs_first, is_in_time_order, is_numbered, planned_cents, plays_on, spent_on,
+  steps_reached,
 }
+import ./ids
 import ./roster { Roster, RosterDay, ever_paid, has_paid, meets, meets_day }
 import ./targets { Cents, Cohort, Count, Day }
 
@@ -13,6 +14,10 @@ import ./targets { Cents, Cohort, Count, Day }
 pub fn invent(seed: Int, cohort: Cohort) -> List<List<Event>> {
   proved require is_consistent(cohort)
   claim result.size == cohort.installs and every life in result { is_lifelike(life, cohort) }
+  claim every i, life in result {
+    is_numbered(life, ids.player(seed, cohort.date.day_number(), i))
+  }
+
   claim adds_up(result, cohort)
 
   var rng = random.stream(seed, cohort.date.day_number())
@@ -22,7 +27,8 @@ pub fn invent(seed: Int, cohort: Cohort) -> List<List<Event>> {
     // The roster already has the right totals, so each history only has to follow its part of it.
     invariant lives.size == player and every i, life in lives { follows(life, plan, cohort, i) }
 
-    lives.push(invent_player(edit rng, player_id(seed, cohort, player), plan, cohort, player))
+    id = ids.player(seed, cohort.date.day_number(), player)
+    lives.push(invent_player(edit rng, id, plan, cohort, player))
   }
 
   proof following_adds_up(lives, plan, cohort)
@@ -30,12 +36,13 @@ pub fn invent(seed: Int, cohort: Cohort) -> List<List<Event>> {
 }
 
 // The player installs once, on the cohort's date and before doing anything else, takes the steps in
-// order with none skipped, and plays only on days that are stated.
+// order with none skipped, buys nothing for free, and plays only on days that are stated.
 spec fn is_lifelike(life: [Event], cohort: Cohort) -> Bool {
   life.size > 0
     and day_of(life[0].at) == cohort.date.day_number()
     and installs_first(life)
     and is_in_time_order(life)
+    and (every event in life { event.action != :purchase(0) })
     and steps_reached(life) == range_list(0, steps_reached(life).size)
     and steps_reached(life).size <= cohort.steps.size
     and every date: Int {
@@ -66,12 +73,6 @@ spec fn ever_pays(life: [Event], cohort: Cohort) -> Bool {
 
 spec fn falls_on(cohort: Cohort, day: Day) -> Int { cohort.date.day_number() + day.age }
 
-// Mixing is one-to-one, so no two players get the same id.
-fn player_id(seed: Int, cohort: Cohort, player: Count) -> u64 {
-  position = cohort.date.day_number() * (1 << 32) + player
-  splitmix.mix(splitmix.mix(u64.wrap(seed)) +% u64.wrap(position))
-}
-
 fn invent_player(
   edit rng: Rng,
   id: u64,
@@ -81,6 +82,7 @@ fn invent_player(
 ) -> List<Event> {
   proved require meets(plan, cohort) and player < cohort.installs
   claim is_lifelike(result, cohort) and follows(result, plan, cohort, player)
+  claim is_numbered(result, id)
 
   history.invent(edit rng, id, steps_of(plan, cohort, player), visits_of(plan, cohort, player))
 }

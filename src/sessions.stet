@@ -26,6 +26,7 @@ pub fn script(
   claim every i, action in result { (action is :install) == (installs and i == 0) }
   claim steps_in(result) == range_list(first_step, end_step)
   claim result.sum(action => action.cents()) == cents
+  claim every action in result { action != :purchase(0) }
 
   var actions: List<Action> = if installs { [:install, :session_start] } else { [:session_start] }
   for step in first_step..end_step { actions.push(:tutorial_step(step)) }
@@ -34,7 +35,7 @@ pub fn script(
 
 // Ends the open session, and may add others. The day's purchases are spread over them.
 fn free_play(edit rng: Rng, cents: Cents) -> List<Action> {
-  claim every action in result { action is not :install | :tutorial_step(_) }
+  claim every action in result { action is not :install | :tutorial_step(_) | :purchase(0) }
   claim result.sum(action => action.cents()) == cents
 
   session_count = session_counts[rng.below(session_counts.size)]
