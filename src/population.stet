@@ -1,12 +1,16 @@
 // Invents a history for each of a cohort's players.
+part proofs/population
+
 import random { Rng }
 import ./contradictions { is_consistent }
+import ./dashboard { Figure, Question, answer, are_apart, counts_toward, is_on, own_answer }
 import ./events { Event, day_of }
 import ./history {
   Visit, installs_first, is_in_time_order, is_numbered, planned_cents, plays_on, spent_on,
   steps_reached,
 }
 import ./ids
+import ./promises { recounts_to, shown, shown_at }
 import ./roster { Roster, RosterDay, ever_paid, has_paid, meets, meets_day }
 import ./targets { Cents, Cohort, Count, Day }
 
@@ -18,7 +22,7 @@ pub fn invent(seed: Int, cohort: Cohort) -> List<List<Event>> {
     is_numbered(life, ids.player(seed, cohort.date.day_number(), i))
   }
 
-  claim adds_up(result, cohort)
+  claim adds_up(result, cohort) and recounts_to(joined(result), cohort)
 
   var rng = random.stream(seed, cohort.date.day_number())
   plan = roster.draw(edit rng, cohort)
@@ -32,8 +36,11 @@ pub fn invent(seed: Int, cohort: Cohort) -> List<List<Event>> {
   }
 
   proof following_adds_up(lives, plan, cohort)
+  proof cohort_recounts(lives, seed, cohort)
   lives
 }
+
+spec fn joined(lives: [List<Event>]) -> [Event] { lives.flat_map(life => life) }
 
 // The player installs once, on the cohort's date and before doing anything else, takes the steps in
 // order with none skipped, buys nothing for free, and plays only on days that are stated.

@@ -1,0 +1,64 @@
+// What a correct dashboard shows, given some events without their duplicates. It tells players
+// apart by their ids alone, and takes the events in any order. Only claims use this.
+part proofs/dashboard
+
+import ./distinct
+import ./events { Event, day_of }
+
+pub spec type Figure = installs | players | sessions | payers | purchases | cents | reached(Int)
+
+// Asks for a figure. It may be just for those who installed on one day, and just for one day's
+// play.
+pub spec data Question { figure: Figure, installed: Int?, day: Int? }
+
+pub spec fn answer(played: [Event], question: Question) -> Int {
+  measure(asked_about(played, question), question.figure)
+}
+
+pub spec fn asked_about(played: [Event], question: Question) -> [Event] {
+  played.filter(event => is_asked(played, event, question))
+}
+
+spec fn is_asked(played: [Event], event: Event, question: Question) -> Bool {
+  is_on(event, question.day)
+    and if question.installed is some(day) { installed_on(played, event.player, day) }
+}
+
+pub spec fn is_on(event: Event, when: Int?) -> Bool {
+  if when is some(day) { day_of(event.at) == day }
+}
+
+pub spec fn installed_on(played: [Event], player: u64, day: Int) -> Bool {
+  any event in played {
+    event.player == player and event.action is :install and day_of(event.at) == day
+  }
+}
+
+pub spec fn measure(played: [Event], figure: Figure) -> Int {
+  match figure {
+    :installs | :sessions | :purchases => played.count(event => counts_toward(event, figure))
+    :players | :payers | :reached(_) => distinct.count(players_behind(played, figure))
+    :cents => played.sum(event => event.action.cents())
+  }
+}
+
+pub spec fn players_behind(played: [Event], figure: Figure) -> [u64] {
+  played.filter(event => counts_toward(event, figure)).map(event => event.player)
+}
+
+pub spec fn counts_toward(event: Event, figure: Figure) -> Bool {
+  match figure {
+    :players => true
+    :installs => event.action is :install
+    :sessions => event.action is :session_start
+    :payers | :purchases | :cents => event.action is :purchase(_)
+    :reached(asked) => event.action is :tutorial_step(step) and step == asked
+  }
+}
+
+// No player is in both.
+pub spec fn are_apart(a: [Event], b: [Event]) -> Bool {
+  every x in a {
+    every y in b { x.player != y.player }
+  }
+}

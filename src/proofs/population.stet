@@ -1,0 +1,176 @@
+// Carries what's known of each history over to all the events, as a dashboard would count them.
+part of population
+
+spec fn are_members(lives: [List<Event>], seed: Int, cohort: Cohort) -> Bool {
+  lives.size <= cohort.installs and every i, life in lives {
+    is_lifelike(life, cohort) and is_numbered(life, ids.player(seed, cohort.date.day_number(), i))
+  }
+}
+
+// The event's player is one of the cohort's first `count`.
+spec fn is_by_member(event: Event, seed: Int, cohort: Cohort, count: Int) -> Bool {
+  any i in 0..min(count, cohort.installs) {
+    event.player == ids.player(seed, cohort.date.day_number(), i)
+  }
+}
+
+proof fn last_is_apart(lives: [List<Event>], seed: Int, cohort: Cohort) {
+  require are_members(lives, seed, cohort) and lives.size > 0
+  claim are_apart(joined(lives[..lives.size - 1]), lives[lives.size - 1])
+
+  date = cohort.date.day_number()
+  last = lives.size - 1
+  joined_members(lives[..last], seed, cohort)
+  prove every i in 0..last { ids.player(seed, date, i) != ids.player(seed, date, last) } by {
+    ids.players_differ(seed, date, i, date, last)
+  }
+}
+
+proof fn joined_members(lives: [List<Event>], seed: Int, cohort: Cohort) {
+  require are_members(lives, seed, cohort)
+  claim every event in joined(lives) { is_by_member(event, seed, cohort, lives.size) }
+  claim every event in joined(lives) {
+    if event.action is :install { day_of(event.at) == cohort.date.day_number() }
+  }
+
+  if lives.size > 0 { joined_members(lives[..lives.size - 1], seed, cohort) }
+}
+
+proof fn joined_answer(lives: [List<Event>], seed: Int, cohort: Cohort, question: Question) {
+  require are_members(lives, seed, cohort)
+  claim answer(joined(lives), question) == lives.sum(life => own_answer(life, question))
+
+  if lives.size > 0 {
+    last = lives.size - 1
+    joined_answer(lives[..last], seed, cohort, question)
+    last_is_apart(lives, seed, cohort)
+    dashboard.answers_add_up(joined(lives[..last]), lives[last], question)
+    dashboard.one_players_answer(
+      lives[last],
+      ids.player(seed, cohort.date.day_number(), last),
+      question,
+    )
+  }
+}
+
+proof fn paying_on(life: [Event], date: Int) {
+  require every event in life { event.action != :purchase(0) }
+  claim (spent_on(life, date) > 0)
+    == any event in life { day_of(event.at) == date and event.action is :purchase(_) }
+  claim spent_on(life, date) >= 0
+
+  if life.size > 0 { paying_on(life[..life.size - 1], date) }
+}
+
+proof fn day_of_one_life(life: [Event], cohort: Cohort, date: Int) {
+  require is_lifelike(life, cohort)
+
+  spec installed = cohort.date.day_number()
+  claim own_answer(life, Question { figure: :players, installed, day: date })
+    == Int(plays_on(life, date))
+  claim own_answer(life, Question { figure: :payers, installed, day: date })
+    == Int(spent_on(life, date) > 0)
+  claim own_answer(life, Question { figure: :cents, installed, day: date }) == spent_on(life, date)
+
+  paying_on(life, date)
+}
+
+proof fn day_recounts(lives: [List<Event>], seed: Int, cohort: Cohort, day: Day) {
+  require are_members(lives, seed, cohort) and day_adds_up(lives, falls_on(cohort, day), day)
+  claim shown_at(joined(lives), cohort, day.age, :players) == day.players
+  claim shown_at(joined(lives), cohort, day.age, :payers) == day.payers
+  claim shown_at(joined(lives), cohort, day.age, :cents) == day.cents
+
+  installed = cohort.date.day_number()
+  date = falls_on(cohort, day)
+  players = Question { figure: :players, installed, day: date }
+  payers = Question { figure: :payers, installed, day: date }
+  cents = Question { figure: :cents, installed, day: date }
+  prove every life in lives {
+    own_answer(life, players) == Int(plays_on(life, date))
+      and own_answer(life, payers) == Int(spent_on(life, date) > 0)
+      and own_answer(life, cents) == spent_on(life, date)
+  } by {
+    day_of_one_life(life, cohort, date)
+  }
+
+  joined_answer(lives, seed, cohort, players)
+  joined_answer(lives, seed, cohort, payers)
+  joined_answer(lives, seed, cohort, cents)
+}
+
+proof fn step_recounts(lives: [List<Event>], seed: Int, cohort: Cohort, step: Size) {
+  require are_members(lives, seed, cohort)
+  claim shown(joined(lives), cohort, :reached(step))
+    == lives.count(life => steps_reached(life).has(step))
+
+  question = Question { figure: :reached(step), installed: cohort.date.day_number(), day: none }
+  prove every life in lives {
+    own_answer(life, question) == Int(steps_reached(life).has(step))
+  }
+
+  joined_answer(lives, seed, cohort, question)
+}
+
+proof fn ever_paying(life: [Event], cohort: Cohort) {
+  require is_lifelike(life, cohort)
+  claim ever_pays(life, cohort) == any event in life { event.action is :purchase(_) }
+
+  prove every day in cohort.days {
+    (spent_on(life, falls_on(cohort, day)) > 0) == any event in life {
+      day_of(event.at) == falls_on(cohort, day) and event.action is :purchase(_)
+    }
+  } by {
+    paying_on(life, falls_on(cohort, day))
+  }
+
+  prove every event in life { plays_on(life, day_of(event.at)) }
+}
+
+proof fn payers_recount(lives: [List<Event>], seed: Int, cohort: Cohort) {
+  require are_members(lives, seed, cohort)
+  claim shown(joined(lives), cohort, :payers) == lives.count(life => ever_pays(life, cohort))
+
+  question = Question { figure: :payers, installed: cohort.date.day_number(), day: none }
+  prove every life in lives { own_answer(life, question) == Int(ever_pays(life, cohort)) } by {
+    ever_paying(life, cohort)
+  }
+
+  joined_answer(lives, seed, cohort, question)
+}
+
+proof fn installs_recount(lives: [List<Event>], seed: Int, cohort: Cohort, figure: Figure) {
+  require are_members(lives, seed, cohort) and figure is :installs | :players
+  claim shown(joined(lives), cohort, figure) == lives.size
+
+  question = Question { figure, installed: cohort.date.day_number(), day: none }
+  prove every life in lives { own_answer(life, question) == 1 } by {
+    prove life[1..].count(event => is_on(event, none) and counts_toward(event, :installs)) == 0
+  }
+
+  joined_answer(lives, seed, cohort, question)
+}
+
+proof fn cohort_recounts(lives: [List<Event>], seed: Int, cohort: Cohort) {
+  require are_members(lives, seed, cohort)
+    and lives.size == cohort.installs
+    and adds_up(lives, cohort)
+  claim recounts_to(joined(lives), cohort)
+
+  installs_recount(lives, seed, cohort, :installs)
+  installs_recount(lives, seed, cohort, :players)
+  payers_recount(lives, seed, cohort)
+  prove every i, step in cohort.steps {
+    shown(joined(lives), cohort, :reached(i)) == step.players
+  } by {
+    step_recounts(lives, seed, cohort, i)
+  }
+
+  prove every day in cohort.days {
+    shown_at(joined(lives), cohort, day.age, :players) == day.players
+      and shown_at(joined(lives), cohort, day.age, :payers) == day.payers
+      and shown_at(joined(lives), cohort, day.age, :cents) == day.cents
+  } by {
+    day_recounts(lives, seed, cohort, day)
+  }
+}
