@@ -2,7 +2,6 @@
 import random
 import ./contradictions
 import ./deliveries { Delivery }
-import ./events { Event }
 import ./population
 import ./recount
 import ./tables { Table }
@@ -19,11 +18,7 @@ pub data Dataset {
 pub fn invent(stated: Targets) -> Dataset {
   contradictions.refuse_any(stated)
 
-  var played = List<Event>()
-  for cohort in stated.cohorts {
-    for life in population.invent(stated.seed, cohort) { played.extend(life) }
-  }
-
+  played = population.invent_all(stated)
   var rng = random.stream(stated.seed, delivery_stream)
   var delivered = deliveries.deliver(edit rng, played, stated.noise)
   counted = recount.count(delivered)

@@ -1,3 +1,4 @@
+import ./events { Event }
 import ./samples { Person }
 import ./targets { Noise }
 import ./targets_file

@@ -10,12 +10,34 @@ import ./history {
   steps_reached,
 }
 import ./ids
-import ./promises { recounts_to, shown, shown_at }
+import ./promises { is_stated, meets_targets, recounts_to, shown, shown_at }
 import ./roster { Roster, RosterDay, ever_paid, has_paid, meets, meets_day }
-import ./targets { Cents, Cohort, Count, Day }
+import ./targets { Cents, Cohort, Count, Day, Targets }
+
+pub fn invent_all(stated: Targets) -> List<Event> {
+  proved require every cohort in stated.cohorts { is_consistent(cohort) }
+  claim meets_targets(result, stated)
+
+  var played = List<Event>()
+  for i, cohort in stated.cohorts {
+    invariant is_invented(played, stated.seed, stated.cohorts[..i])
+
+    spec before = played
+    lives = invent(stated.seed, cohort)
+    for n, life in lives {
+      invariant played == before + joined(lives[..n])
+
+      played.extend(life)
+    }
+
+    proof add_cohort(before, lives, stated, i)
+  }
+
+  played
+}
 
 // A cohort depends only on the seed and its own targets, so changing another leaves it as it was.
-pub fn invent(seed: Int, cohort: Cohort) -> List<List<Event>> {
+fn invent(seed: Int, cohort: Cohort) -> List<List<Event>> {
   proved require is_consistent(cohort)
   claim result.size == cohort.installs and every life in result { is_lifelike(life, cohort) }
   claim every i, life in result {

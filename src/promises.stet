@@ -1,8 +1,23 @@
 // What the analyst is promised of the events, once their duplicates are removed. None of it depends
 // on their order, or on how they were invented. Only claims use this.
-import ./dashboard { Figure, Question, answer }
-import ./events { Event }
-import ./targets { Cohort }
+import ./dashboard { Figure, Question, answer, installed_on }
+import ./events { Event, day_of }
+import ./targets { Cohort, Targets }
+
+pub spec fn meets_targets(played: [Event], stated: Targets) -> Bool {
+  (every cohort in stated.cohorts { recounts_to(played, cohort) }) and every event in played {
+    any cohort in stated.cohorts { is_stated(played, event, cohort) }
+  }
+}
+
+// The event is by one of the cohort's players, on a day that's stated, and any step is a stated
+// one.
+pub spec fn is_stated(played: [Event], event: Event, cohort: Cohort) -> Bool {
+  installed = cohort.date.day_number()
+  installed_on(played, event.player, installed)
+    and (any day in cohort.days { day_of(event.at) == installed + day.age })
+    and if event.action is :tutorial_step(step) { step < cohort.steps.size }
+}
 
 // A dashboard shows exactly the cohort's stated players and cents.
 pub spec fn recounts_to(played: [Event], cohort: Cohort) -> Bool {

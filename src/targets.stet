@@ -6,12 +6,10 @@ pub type Count = Int where 0 <= it <= 4_294_967_295
 pub type Cents = Int where it >= 0
 pub type DaysLate = Int where it >= 1
 
-pub data Targets {
-  seed: Int,
-  step_names: List<Text>,
-  cohorts: List<Cohort>,  // These are in order of date.
-  noise: Noise,
-}
+pub data Targets { seed: Int, step_names: List<Text>, cohorts: List<Cohort>, noise: Noise }
+  where every i in 1..cohorts.size {
+    cohorts[i - 1].date.day_number() < cohorts[i].date.day_number()
+  }
 
 pub data Noise { duplicates: Count, late_uploads: Count, max_days_late: DaysLate }
 

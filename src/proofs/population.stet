@@ -174,3 +174,118 @@ proof fn cohort_recounts(lives: [List<Event>], seed: Int, cohort: Cohort) {
     day_recounts(lives, seed, cohort, day)
   }
 }
+
+// What's known of the events of some cohorts.
+spec fn is_invented(played: [Event], seed: Int, cohorts: [Cohort]) -> Bool {
+  (every cohort in cohorts { recounts_to(played, cohort) })
+    and (every event in played {
+      any cohort in cohorts { is_stated(played, event, cohort) }
+    })
+    and every event in played {
+      any cohort in cohorts { comes_from(event, seed, cohort) }
+    }
+}
+
+spec fn comes_from(event: Event, seed: Int, cohort: Cohort) -> Bool {
+  is_by_member(event, seed, cohort, cohort.installs)
+    and if event.action is :install { day_of(event.at) == cohort.date.day_number() }
+}
+
+proof fn life_is_stated(life: [Event], id: u64, cohort: Cohort) {
+  require is_lifelike(life, cohort) and is_numbered(life, id)
+  claim every event in life { is_stated(life, event, cohort) }
+
+  prove every event in life { plays_on(life, day_of(event.at)) }
+  prove every event in life {
+    if event.action is :tutorial_step(step) { steps_reached(life).has(step) }
+  }
+}
+
+proof fn joined_is_stated(lives: [List<Event>], seed: Int, cohort: Cohort) {
+  require are_members(lives, seed, cohort)
+  claim every event in joined(lives) { is_stated(joined(lives), event, cohort) }
+
+  if lives.size > 0 {
+    last = lives.size - 1
+    joined_is_stated(lives[..last], seed, cohort)
+    life_is_stated(lives[last], ids.player(seed, cohort.date.day_number(), last), cohort)
+  }
+}
+
+proof fn strangers(a: Event, b: Event, seed: Int, first: Cohort, second: Cohort) {
+  require comes_from(a, seed, first) and comes_from(b, seed, second)
+  require first.date.day_number() != second.date.day_number()
+  claim a.player != b.player
+
+  (one, other) = (first.date.day_number(), second.date.day_number())
+  prove every i in 0..first.installs {
+    every j in 0..second.installs { ids.player(seed, one, i) != ids.player(seed, other, j) }
+  } by {
+    ids.players_differ(seed, one, i, other, j)
+  }
+}
+
+proof fn cohorts_are_apart(
+  played: [Event],
+  more: [Event],
+  seed: Int,
+  earlier: [Cohort],
+  cohort: Cohort,
+) {
+  require every event in played {
+    any past in earlier { comes_from(event, seed, past) }
+  }
+
+  require every event in more { comes_from(event, seed, cohort) }
+  require every past in earlier { past.date.day_number() < cohort.date.day_number() }
+  claim are_apart(played, more)
+
+  prove every a in played {
+    every b in more { a.player != b.player }
+  } by {
+    if earlier.first_where(past => comes_from(a, seed, past)) is some(past) {
+      strangers(a, b, seed, past, cohort)
+    }
+  }
+}
+
+proof fn others_change_nothing(own: [Event], others: [Event], cohort: Cohort) {
+  require recounts_to(own, cohort) and are_apart(own, others)
+  require every event in others {
+    if event.action is :install { day_of(event.at) != cohort.date.day_number() }
+  }
+
+  claim recounts_to(own + others, cohort) and recounts_to(others + own, cohort)
+
+  prove every question: Question {
+    if question.installed == cohort.date.day_number() {
+      answer(own + others, question) == answer(own, question)
+        and answer(others + own, question) == answer(own, question)
+    }
+  } by {
+    dashboard.answers_add_up(own, others, question)
+    dashboard.answers_add_up(others, own, question)
+    prove answer(others, question) == 0
+  }
+}
+
+proof fn add_cohort(played: [Event], lives: [List<Event>], stated: Targets, i: Int) {
+  require 0 <= i < stated.cohorts.size and is_invented(played, stated.seed, stated.cohorts[..i])
+  require are_members(lives, stated.seed, stated.cohorts[i])
+    and recounts_to(joined(lives), stated.cohorts[i])
+  claim is_invented(played + joined(lives), stated.seed, stated.cohorts[..i + 1])
+
+  (seed, earlier, cohort, more) =
+    (stated.seed, stated.cohorts[..i], stated.cohorts[i], joined(lives))
+  prove every j in 0..i {
+    stated.cohorts[j].date.day_number() < cohort.date.day_number()
+  }
+
+  joined_members(lives, seed, cohort)
+  joined_is_stated(lives, seed, cohort)
+  cohorts_are_apart(played, more, seed, earlier, cohort)
+  others_change_nothing(more, played, cohort)
+  prove every past in earlier { recounts_to(played + more, past) } by {
+    others_change_nothing(played, more, past)
+  }
+}
