@@ -2,6 +2,7 @@
 import random { Rng }
 import time { DayNumber }
 import ./events { Action, Event, day_of, ms_per_day }
+import ./runs
 import ./sessions { steps_in }
 import ./targets { Cents }
 
@@ -10,6 +11,15 @@ pub data Visit { day: DayNumber, cents: Cents }
 
 pub spec fn is_in_time_order(history: [Event]) -> Bool {
   every i in 1..history.size { history[i - 1].at < history[i].at }
+}
+
+// Each player's events are together, and in order of time.
+pub spec fn is_player_by_player(played: [Event]) -> Bool {
+  runs.is_grouped(played, event => event.player) and every j in 0..played.size {
+    every i in 0..j {
+      if played[i].player == played[j].player { played[i].at < played[j].at }
+    }
+  }
 }
 
 pub spec fn installs_first(history: [Event]) -> Bool {

@@ -6,17 +6,20 @@ import ./contradictions { is_consistent }
 import ./dashboard { Figure, Question, answer, are_apart, counts_toward, is_on, own_answer }
 import ./events { Event, day_of }
 import ./history {
-  Visit, installs_first, is_in_time_order, is_numbered, planned_cents, plays_on, spent_on,
-  steps_reached,
+  Visit, installs_first, is_in_time_order, is_numbered, is_player_by_player, planned_cents,
+  plays_on, spent_on, steps_reached,
 }
 import ./ids
-import ./promises { is_stated, meets_targets, recounts_to, shown, shown_at }
+import ./promises {
+  are_possible, have_own_ids, is_stated, meets_targets, recounts_to, shown, shown_at,
+}
 import ./roster { Roster, RosterDay, ever_paid, has_paid, meets, meets_day }
 import ./targets { Cents, Cohort, Count, Day, Targets }
 
 pub fn invent_all(stated: Targets) -> List<Event> {
   proved require every cohort in stated.cohorts { is_consistent(cohort) }
   claim meets_targets(result, stated)
+  claim are_possible(result) and have_own_ids(result) and is_player_by_player(result)
 
   var played = List<Event>()
   for i, cohort in stated.cohorts {

@@ -40,3 +40,38 @@ pub spec fn shown_at(played: [Event], cohort: Cohort, age: Int, figure: Figure) 
   installed = cohort.date.day_number()
   answer(played, Question { figure, installed, day: installed + age })
 }
+
+// No two events have the same `event_id`.
+pub spec fn have_own_ids(played: [Event]) -> Bool {
+  played.all_distinct(event => (event.player, event.number))
+}
+
+// Nobody plays before installing, or reaches a step before the one preceding it, or does either
+// twice.
+pub spec fn are_possible(played: [Event]) -> Bool {
+  every event in played {
+    comes_after_install(played, event)
+      and comes_after_previous_step(played, event)
+      and if event.action is :install | :tutorial_step(_) { happens_once(played, event) }
+  }
+}
+
+spec fn comes_after_install(played: [Event], event: Event) -> Bool {
+  event.action is :install or any earlier in played {
+    earlier.player == event.player and earlier.action is :install and earlier.at < event.at
+  }
+}
+
+spec fn comes_after_previous_step(played: [Event], event: Event) -> Bool {
+  if event.action is :tutorial_step(step) and step > 0 {
+    any earlier in played {
+      earlier.player == event.player and earlier.action.step() == step - 1 and earlier.at < event.at
+    }
+  }
+}
+
+spec fn happens_once(played: [Event], event: Event) -> Bool {
+  every other in played {
+    if other.player == event.player and other.action == event.action { other == event }
+  }
+}

@@ -175,9 +175,73 @@ proof fn cohort_recounts(lives: [List<Event>], seed: Int, cohort: Cohort) {
   }
 }
 
+spec fn are_histories(played: [Event]) -> Bool {
+  are_possible(played) and have_own_ids(played) and is_player_by_player(played)
+}
+
+proof fn step_is_count_of_earlier(life: [Event], at: Int) {
+  require steps_reached(life) == range_list(0, steps_reached(life).size) and 0 <= at < life.size
+  claim if life[at].action is :tutorial_step(step) {
+    steps_reached(life[..at]) == range_list(0, step)
+  }
+
+  prove steps_reached(life) == steps_reached(life[..at + 1]) + steps_reached(life[at + 1..])
+  prove if life[at].action is :tutorial_step(step) {
+    steps_reached(life[..at + 1]) == steps_reached(life[..at]) + [Int(step)]
+  }
+}
+
+proof fn one_history(life: [Event], id: u64, cohort: Cohort) {
+  require is_lifelike(life, cohort) and is_numbered(life, id)
+  claim are_histories(life)
+
+  prove every j in 0..life.size {
+    every i in 0..j { life[i].at < life[j].at }
+  }
+
+  prove every j in 0..life.size {
+    if life[j].action is :tutorial_step(step) and step > 0 {
+      any i in 0..j { life[i].action.step() == step - 1 }
+    }
+  } by {
+    step_is_count_of_earlier(life, j)
+    if life[j].action is :tutorial_step(step) { prove steps_reached(life[..j]).has(step - 1) }
+  }
+
+  prove every j in 0..life.size {
+    every i in 0..j {
+      if life[j].action is :tutorial_step(_) { life[i].action != life[j].action }
+    }
+  } by {
+    step_is_count_of_earlier(life, j)
+    if life[j].action is :tutorial_step(step) { prove not steps_reached(life[..j]).has(step) }
+  }
+}
+
+proof fn histories_join(a: [Event], b: [Event]) {
+  require are_histories(a) and are_histories(b) and are_apart(a, b)
+  claim are_possible(a + b)
+  claim have_own_ids(a + b)
+  claim is_player_by_player(a + b)
+}
+
+proof fn joined_histories(lives: [List<Event>], seed: Int, cohort: Cohort) {
+  require are_members(lives, seed, cohort)
+  claim are_histories(joined(lives))
+
+  if lives.size > 0 {
+    last = lives.size - 1
+    joined_histories(lives[..last], seed, cohort)
+    one_history(lives[last], ids.player(seed, cohort.date.day_number(), last), cohort)
+    last_is_apart(lives, seed, cohort)
+    histories_join(joined(lives[..last]), lives[last])
+  }
+}
+
 // What's known of the events of some cohorts.
 spec fn is_invented(played: [Event], seed: Int, cohorts: [Cohort]) -> Bool {
-  (every cohort in cohorts { recounts_to(played, cohort) })
+  are_histories(played)
+    and (every cohort in cohorts { recounts_to(played, cohort) })
     and (every event in played {
       any cohort in cohorts { is_stated(played, event, cohort) }
     })
@@ -284,6 +348,8 @@ proof fn add_cohort(played: [Event], lives: [List<Event>], stated: Targets, i: I
   joined_members(lives, seed, cohort)
   joined_is_stated(lives, seed, cohort)
   cohorts_are_apart(played, more, seed, earlier, cohort)
+  joined_histories(lives, seed, cohort)
+  histories_join(played, more)
   others_change_nothing(more, played, cohort)
   prove every past in earlier { recounts_to(played + more, past) } by {
     others_change_nothing(played, more, past)
