@@ -1,6 +1,11 @@
 // How events reach the server: on time, late, or more than once.
+part proofs/deliveries
+
 import random { Rng }
+import ./distinct
 import ./events { Event, Kind, day_of, ms_per_day }
+import ./history { is_player_by_player }
+import ./runs
 import ./targets { Count, DaysLate, Noise }
 
 pub type Label = on_time | late | duplicate
@@ -34,9 +39,28 @@ spec fn is_copy(delivery: Delivery, original: Delivery, max_days_late: Int) -> B
     and day_of(delivery.received) <= day_of(delivery.event.at) + max_days_late
 }
 
-// `played` has each player's events together, in order. The result has the first delivery of each
-// in that same order, and then the duplicates.
+// Counts the different players' days that have a late event.
+pub spec fn late_uploads(delivered: [Delivery]) -> Int {
+  distinct.count(delivered.filter(each => each.label is :late).map(each => each.event.player_day()))
+}
+
+// Once an event is late, so is the rest of that player's day, and it all arrives together.
+pub spec fn arrive_in_batches(originals: [Delivery]) -> Bool {
+  every first in originals {
+    every later in originals {
+      if first.label is :late
+          and later.event.player_day() == first.event.player_day()
+          and later.event.at > first.event.at {
+        later.label is :late and later.received == first.received
+      }
+    }
+  }
+}
+
+// The result has the first delivery of each event, in the same order, and then the duplicates.
 pub fn deliver(edit rng: Rng, played: [Event], noise: Noise) -> List<Delivery> {
+  proved require is_player_by_player(played)
+  claim late_uploads(result) == noise.late_uploads and arrive_in_batches(result[..played.size])
   claim result.size == played.size + noise.duplicates
   claim are_originals(result[..played.size], played, noise.max_days_late)
   claim every i in played.size..result.size {
@@ -50,26 +74,41 @@ pub fn deliver(edit rng: Rng, played: [Event], noise: Noise) -> List<Delivery> {
 }
 
 fn first_deliveries(edit rng: Rng, played: [Event], noise: Noise) -> List<Delivery> {
+  proved require is_player_by_player(played)
   claim are_originals(result, played, noise.max_days_late)
+  claim late_uploads(result) == noise.late_uploads and arrive_in_batches(result)
 
   var delivered = played.map(event => on_time(edit rng, event))
-  for span in held_back(edit rng, played, noise.late_uploads) {
+  spans = held_back(edit rng, played, noise.late_uploads)
+  for n, span in spans {
     invariant are_originals(delivered, played, noise.max_days_late)
+    invariant are_late(delivered, spans[..n])
 
     days_late = rng.between(1, noise.max_days_late)
     time_of_day = rng.below(ms_per_day - 1)
-    for i in span.start..span.end {
-      received = Moment.from_ms((day_of(played[i].at) + days_late) * ms_per_day + time_of_day)
-      delivered[i] = Delivery { event: played[i], received, label: :late }
-    }
+    received =
+      Moment.from_ms((day_of(played[span.start].at) + days_late) * ms_per_day + time_of_day)
+    spec before = delivered
+    upload(edit delivered, span, received)
+    proof one_more_upload(before, delivered, played, spans, n, received)
   }
 
+  proof uploads_are_counted(delivered, played, spans)
+  proof uploads_are_batches(delivered, played, spans)
   delivered
+}
+
+fn upload(edit delivered: [Delivery], span: Span, received: Moment) {
+  claim is_uploaded(old delivered, delivered, span, received)
+
+  for i in span.start..span.end {
+    delivered[i] = Delivery { event: delivered[i].event, received, label: :late }
+  }
 }
 
 // An event that's on time arrives within two seconds, and on its own date.
 fn on_time(edit rng: Rng, event: Event) -> Delivery {
-  claim result.event == event and is_original(result, 1)
+  claim result.event == event and result.label is :on_time and is_original(result, 1)
 
   lagged = event.at + Duration.from_ms(rng.between(20, 2000))
   received = if day_of(lagged) == day_of(event.at) { lagged } else { event.at }
@@ -80,15 +119,22 @@ fn on_time(edit rng: Rng, event: Event) -> Delivery {
 // are whole days with a purchase and an install, so that even a few test a dashboard's main
 // figures.
 fn held_back(edit rng: Rng, played: [Event], count: Count) -> List<Span> {
+  proved require is_player_by_player(played)
+  claim result.size == count and end_different_days(result, played)
+
   var days = player_days(played), spans = List<Span>()
   rng.shuffle(edit days)
   for kind in [Kind.purchase, Kind.install] {
+    invariant spans.size <= count and are_different_days(spans, days, played)
+
     found =
       days.find_where(day => played[day.start..day.end].any(event => event.action.kind() == kind))
     if spans.size < count and found is some(at) { spans.push(days.swap_remove(at)) }
   }
 
   while spans.size < count {
+    invariant spans.size <= count and are_different_days(spans, days, played)
+
     day = days.pop() else panic("more late uploads than days played is a contradiction")
     start = if rng.chance(0.5) { day.start } else { rng.between(day.start, day.end - 1) }
     spans.push(Span { start, end: day.end })
@@ -98,8 +144,17 @@ fn held_back(edit rng: Rng, played: [Event], count: Count) -> List<Span> {
 }
 
 fn player_days(played: [Event]) -> List<Span> {
+  proved require is_player_by_player(played)
+  claim end_different_days(result, played)
+
+  proof days_are_grouped(played)
   var spans = List<Span>(), start = 0
-  for day in played.chunks_by(event => (event.player, day_of(event.at))) {
+  days = played.chunks_by(event => event.player_day())
+  for n, day in days {
+    invariant start == days[..n].sum(past => past.size)
+    invariant end_different_days(spans, played) and every span in spans { span.end <= start }
+
+    proof runs.run_is_whole(played, event => event.player_day(), n)
     spans.push(Span { start, end: start + day.size })
     start += day.size
   }

@@ -42,4 +42,8 @@ pub fn Action.step(self) -> Int? {
 // A day is a UTC date, counted from the start of 1970.
 pub fn day_of(moment: Moment) -> Int { moment.ms().floor_div(ms_per_day) }
 
+pub data PlayerDay { player: u64, day: Int }
+
+pub fn Event.player_day(self) -> PlayerDay { PlayerDay { player: @player, day: day_of(@at) } }
+
 pub fn date_of(day: Int) -> time.Date { time.Date.from_day_number(day) }

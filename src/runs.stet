@@ -11,3 +11,24 @@ pub spec fn is_grouped<T: Exact, K: Key>(items: [T], key: fn(T) -> K) -> Bool {
     }
   }
 }
+
+// A run has every item with its key, and no others.
+pub proof fn run_is_whole<T: Exact, K: Key>(items: [T], key: fn(T) -> K, number: Int) {
+  spec chunks = items.chunks_by(key)
+
+  require is_grouped(items, key) and 0 <= number < chunks.size
+
+  spec start = chunks[..number].sum(run => run.size)
+  spec end = start + chunks[number].size
+  claim 0 <= start < end <= items.size and identical(chunks[number], items[start..end])
+  claim every i in 0..items.size { (key(items[i]) == key(items[start])) == (start <= i < end) }
+
+  decreases number
+
+  first = chunks[0].size
+  prove identical(chunks[0], items[..first])
+    and identical(chunks[1..], items[first..].chunks_by(key))
+  prove first == items.size or key(items[first]) != key(items[0])
+  prove every i in 0..items.size { (key(items[i]) == key(items[0])) == (i < first) }
+  if number > 0 { run_is_whole(items[first..], key, number - 1) }
+}

@@ -1,0 +1,97 @@
+// Why each span that's held back makes exactly one late upload.
+part of deliveries
+
+// The span is the rest of one player's day.
+spec fn ends_day(span: Span, played: [Event]) -> Bool {
+  span.start < span.end <= played.size and every i in span.start..played.size {
+    (played[i].player_day() == played[span.end - 1].player_day()) == (i < span.end)
+  }
+}
+
+spec fn end_different_days(spans: [Span], played: [Event]) -> Bool {
+  spans.all_distinct(span => span.end) and every span in spans { ends_day(span, played) }
+}
+
+spec fn are_different_days(chosen: [Span], left: [Span], played: [Event]) -> Bool {
+  end_different_days(chosen, played) and end_different_days(left, played) and every a in chosen {
+    every b in left { a.end != b.end }
+  }
+}
+
+// Just the events in these spans are late, and those in each span arrive together.
+spec fn are_late(delivered: [Delivery], spans: [Span]) -> Bool {
+  (every i, each in delivered {
+    (each.label is :late) == any span in spans { span.start <= i < span.end }
+  })
+    and every span in spans {
+      span.end <= delivered.size and every i in span.start..span.end {
+        delivered[i].received == delivered[span.start].received
+      }
+    }
+}
+
+spec fn is_uploaded(before: [Delivery], after: [Delivery], span: Span, received: Moment) -> Bool {
+  after.size == before.size and every i, each in after {
+    each
+      == if span.start <= i < span.end {
+        Delivery { event: before[i].event, received, label: :late }
+      } else {
+        before[i]
+      }
+  }
+}
+
+proof fn days_are_grouped(played: [Event]) {
+  require is_player_by_player(played)
+  claim runs.is_grouped(played, event => event.player_day())
+}
+
+proof fn spans_are_apart(played: [Event], a: Span, b: Span) {
+  require ends_day(a, played) and ends_day(b, played) and a.end != b.end
+  claim played[a.end - 1].player_day() != played[b.end - 1].player_day()
+  claim a.end <= b.start or b.end <= a.start
+}
+
+proof fn one_more_upload(
+  before: [Delivery],
+  after: [Delivery],
+  played: [Event],
+  spans: [Span],
+  n: Int,
+  received: Moment,
+) {
+  require 0 <= n < spans.size and end_different_days(spans, played) and before.size == played.size
+  require are_late(before, spans[..n]) and is_uploaded(before, after, spans[n], received)
+  claim are_late(after, spans[..n + 1])
+
+  prove every m in 0..n {
+    spans[m].end <= spans[n].start or spans[n].end <= spans[m].start
+  } by {
+    spans_are_apart(played, spans[m], spans[n])
+  }
+}
+
+proof fn uploads_are_counted(delivered: [Delivery], played: [Event], spans: [Span]) {
+  require delivered.size == played.size and every i, each in delivered { each.event == played[i] }
+  require end_different_days(spans, played) and are_late(delivered, spans)
+  claim late_uploads(delivered) == spans.size
+
+  late = delivered.filter(each => each.label is :late).map(each => each.event.player_day())
+  held = spans.map(span => played[span.end - 1].player_day())
+  prove every j in 0..spans.size {
+    every i in 0..j { held[i] != held[j] }
+  } by {
+    spans_are_apart(played, spans[i], spans[j])
+  }
+
+  prove every span in spans { delivered[span.end - 1].label is :late }
+  distinct.same_members(late, held)
+}
+
+proof fn uploads_are_batches(delivered: [Delivery], played: [Event], spans: [Span]) {
+  require delivered.size == played.size and every i, each in delivered { each.event == played[i] }
+  require is_player_by_player(played)
+    and end_different_days(spans, played)
+    and are_late(delivered, spans)
+  claim arrive_in_batches(delivered)
+}
