@@ -1,7 +1,8 @@
-// What a correct dashboard shows, given some events without their duplicates. It tells players
-// apart by their ids alone, and takes the events in any order. Only claims use this.
+// What a correct dashboard shows. It tells players and events apart by their ids alone, and takes
+// them in any order. Only claims use this.
 part proofs/dashboard
 
+import ./deliveries { Delivery }
 import ./distinct
 import ./events { Event, day_of }
 
@@ -10,6 +11,21 @@ pub spec type Figure = installs | players | sessions | payers | purchases | cent
 // Asks for a figure. It may be just for those who installed on one day, and just for one day's
 // play.
 pub spec data Question { figure: Figure, installed: Int?, day: Int? }
+
+// Keeps the first arrival of each `event_id`, without looking at the labels.
+pub spec fn without_duplicates(lines: [Delivery]) -> [Event] {
+  lines.filter(line => not is_repeat(lines, line)).map(line => line.event)
+}
+
+pub spec fn is_repeat(lines: [Delivery], line: Delivery) -> Bool {
+  any earlier in lines {
+    have_same_id(earlier.event, line.event) and earlier.received < line.received
+  }
+}
+
+pub spec fn have_same_id(a: Event, b: Event) -> Bool {
+  a.player == b.player and a.number == b.number
+}
 
 pub spec fn answer(played: [Event], question: Question) -> Int {
   measure(asked_about(played, question), question.figure)

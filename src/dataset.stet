@@ -1,8 +1,10 @@
 // Goes from the stated targets to what the server receives, and what a dashboard should show.
 import random
-import ./contradictions
+import ./contradictions { can_be_met }
+import ./dashboard { without_duplicates }
 import ./deliveries { Delivery }
 import ./population
+import ./promises
 import ./recount
 import ./tables { Table }
 import ./targets { Targets }
@@ -10,18 +12,29 @@ import ./targets { Targets }
 // Each cohort takes the random stream of its day number, and this is past them all.
 const delivery_stream = 1 << 32
 
-pub data Dataset {
-  delivered: List<Delivery>,  // These are in order of arrival.
-  tables: List<Table>,
-}
+pub data Dataset { delivered: List<Delivery>, tables: List<Table> }
 
-pub fn invent(stated: Targets) -> Dataset {
+// With no ports, it has no clock and no source of chance but the seed.
+pub fn invent(stated: Targets) -> Dataset uses nothing {
+  claim succeeds == can_be_met(stated)
+  claim if succeeds { promises.are_kept(result.delivered, stated) }
+  claim if succeeds {
+    result.delivered.sorted((a, b) => a.received.ms() < b.received.ms())
+  }
+
+  // The noise doesn't change what anybody did.
+  claim if succeeds {
+    is_permutation(without_duplicates(result.delivered), population.invent_all(stated))
+  }
+
   contradictions.refuse_any(stated)
 
   played = population.invent_all(stated)
   var rng = random.stream(stated.seed, delivery_stream)
   var delivered = deliveries.deliver(edit rng, played, stated.noise)
   counted = recount.count(delivered)
+  spec by_player = delivered
   delivered.sort_by_int(delivery => delivery.received.ms())
+  proof promises.delivering_keeps_them(by_player, delivered, played, stated)
   Dataset { delivered, tables: tables.all(stated, counted) }
 }

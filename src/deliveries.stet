@@ -57,15 +57,20 @@ pub spec fn arrive_in_batches(originals: [Delivery]) -> Bool {
   }
 }
 
-// The result has the first delivery of each event, in the same order, and then the duplicates.
+// First comes the first delivery of each event, in the same order, and then the duplicates.
+pub spec fn is_delivery_of(delivered: [Delivery], played: [Event], noise: Noise) -> Bool {
+  delivered.size == played.size + noise.duplicates
+    and are_originals(delivered[..played.size], played, noise.max_days_late)
+    and arrive_in_batches(delivered[..played.size])
+    and late_uploads(delivered) == noise.late_uploads
+    and every i in played.size..delivered.size {
+      any j in 0..played.size { is_copy(delivered[i], delivered[j], noise.max_days_late) }
+    }
+}
+
 pub fn deliver(edit rng: Rng, played: [Event], noise: Noise) -> List<Delivery> {
   proved require is_player_by_player(played)
-  claim late_uploads(result) == noise.late_uploads and arrive_in_batches(result[..played.size])
-  claim result.size == played.size + noise.duplicates
-  claim are_originals(result[..played.size], played, noise.max_days_late)
-  claim every i in played.size..result.size {
-    any j in 0..played.size { is_copy(result[i], result[j], noise.max_days_late) }
-  }
+  claim is_delivery_of(result, played, noise)
 
   var delivered = first_deliveries(edit rng, played, noise)
   copies = duplicates(edit rng, delivered, noise)

@@ -1,8 +1,21 @@
-// What the analyst is promised of the events, once their duplicates are removed. None of it depends
-// on their order, or on how they were invented. Only claims use this.
-import ./dashboard { Figure, Question, answer, installed_on }
+// What the analyst is promised of the events. None of it depends on their order, or on how they
+// were invented. Only claims use this.
+part proofs/promises
+
+import ./dashboard {
+  Figure, Question, answer, have_same_id, installed_on, is_repeat, without_duplicates,
+}
+import ./deliveries { Delivery, is_delivery_of, late_uploads }
 import ./events { Event, day_of }
-import ./targets { Cohort, Targets }
+import ./targets { Cohort, Noise, Targets }
+
+pub spec fn are_kept(lines: [Delivery], stated: Targets) -> Bool {
+  played = without_duplicates(lines)
+  meets_targets(played, stated)
+    and are_possible(played)
+    and have_own_ids(played)
+    and has_noise(lines, stated.noise)
+}
 
 pub spec fn meets_targets(played: [Event], stated: Targets) -> Bool {
   (every cohort in stated.cohorts { recounts_to(played, cohort) }) and every event in played {
@@ -74,4 +87,31 @@ spec fn happens_once(played: [Event], event: Event) -> Bool {
   every other in played {
     if other.player == event.player and other.action == event.action { other == event }
   }
+}
+
+// There's just the noise that was asked for, and it doesn't matter which copy of an event is kept.
+pub spec fn has_noise(lines: [Delivery], noise: Noise) -> Bool {
+  lines.count(line => line.label is :duplicate) == noise.duplicates
+    and late_uploads(lines) == noise.late_uploads
+    and (every line in lines { is_truly_labeled(lines, line) and is_in_time(line, noise) })
+    and every a in lines {
+      every b in lines {
+        if have_same_id(a.event, b.event) { a.event == b.event }
+      }
+    }
+}
+
+spec fn is_truly_labeled(lines: [Delivery], line: Delivery) -> Bool {
+  if is_repeat(lines, line) {
+    line.label is :duplicate
+  } else if day_of(line.received) > day_of(line.event.at) {
+    line.label is :late
+  } else {
+    line.label is :on_time
+  }
+}
+
+spec fn is_in_time(line: Delivery, noise: Noise) -> Bool {
+  line.event.at <= line.received
+    and day_of(line.received) <= day_of(line.event.at) + noise.max_days_late
 }

@@ -95,3 +95,13 @@ proof fn uploads_are_batches(delivered: [Delivery], played: [Event], spans: [Spa
     and are_late(delivered, spans)
   claim arrive_in_batches(delivered)
 }
+
+pub proof fn uploads_ignore_order(a: [Delivery], b: [Delivery]) {
+  require is_permutation(a, b)
+  claim late_uploads(a) == late_uploads(b)
+
+  distinct.same_members(
+    a.filter(each => each.label is :late).map(each => each.event.player_day()),
+    b.filter(each => each.label is :late).map(each => each.event.player_day()),
+  )
+}
