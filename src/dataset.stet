@@ -32,6 +32,7 @@ pub fn invent(stated: Targets) -> Dataset uses nothing {
   played = population.invent_all(stated)
   var rng = random.stream(stated.seed, delivery_stream)
   var delivered = deliveries.deliver(edit rng, played, stated.noise)
+  proof recount.deliveries_are_countable(delivered, played, stated.noise)
   counted = recount.count(delivered)
   spec by_player = delivered
   delivered.sort_by_int(delivery => delivery.received.ms())

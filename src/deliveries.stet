@@ -14,6 +14,8 @@ pub data Delivery { event: Event, received: Moment, label: Label }
 // The positions of some events that one player makes on one day.
 data Span { start: Size, end: Size }
 
+pub spec fn events_of(lines: [Delivery]) -> [Event] { lines.map(line => line.event) }
+
 // The label is true, and the event arrives after it happened, with time left for a copy to follow.
 spec fn is_original(delivery: Delivery, max_days_late: Int) -> Bool {
   happened = day_of(delivery.event.at)

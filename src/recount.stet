@@ -1,6 +1,12 @@
 // Counts the events as a correct dashboard would. It never sees the targets.
-import ./deliveries { Delivery }
-import ./events { day_of }
+part proofs/recount
+
+import ./dashboard { is_repeat }
+import ./deliveries { Delivery, arrive_in_batches, events_of, is_delivery_of }
+import ./events { Event, day_of }
+import ./history { is_player_by_player }
+import ./promises { are_possible, have_own_ids }
+import ./targets { Noise }
 
 pub data Activity {
   installs: Int = 0,
@@ -39,8 +45,35 @@ pub fn Activity.add(edit self, more: Activity) {
   @cents += more.cents
 }
 
-// `delivered` is in the order that `deliveries.deliver` gives: player by player, then duplicates.
+// What lets `count` do without sets of ids: the originals come player by player, then the
+// duplicates.
+pub spec fn is_countable(delivered: [Delivery]) -> Bool {
+  originals = delivered.count(line => line.label is not :duplicate)
+  are_countable_lives(delivered[..originals]) and every i, line in delivered {
+    (line.label is :duplicate) == (i >= originals)
+      and is_repeat(delivered, line) == (i >= originals)
+  }
+}
+
+spec fn are_countable_lives(originals: [Delivery]) -> Bool {
+  is_player_by_player(events_of(originals))
+    and are_possible(events_of(originals))
+    and arrive_in_order(originals)
+}
+
+spec fn arrive_in_order(originals: [Delivery]) -> Bool {
+  arrive_in_batches(originals) and every line in originals {
+    if line.label is :late {
+      day_of(line.received) > day_of(line.event.at)
+    } else {
+      line.label is :on_time and day_of(line.received) == day_of(line.event.at)
+    }
+  }
+}
+
 pub fn count(delivered: [Delivery]) -> Recount {
+  proved require is_countable(delivered)
+
   originals = delivered.partition_point(delivery => delivery.label is not :duplicate)
   var recount = Recount {}
   for life in delivered[..originals].chunks_by(delivery => delivery.event.player) {
