@@ -17,6 +17,15 @@ pub spec fn without_duplicates(lines: [Delivery]) -> [Event] {
   lines.filter(line => not is_repeat(lines, line)).map(line => line.event)
 }
 
+// The lines that a dashboard has once it has loaded the event files up to this one.
+pub spec fn loaded(lines: [Delivery], file: Int) -> [Delivery] {
+  lines.filter(line => day_of(line.received) <= file)
+}
+
+pub spec fn in_file(lines: [Delivery], file: Int) -> [Delivery] {
+  lines.filter(line => day_of(line.received) == file)
+}
+
 pub spec fn is_repeat(lines: [Delivery], line: Delivery) -> Bool {
   any earlier in lines {
     have_same_id(earlier.event, line.event) and earlier.received < line.received

@@ -3,7 +3,7 @@ part proofs/deliveries
 
 import random { Rng }
 import ./distinct
-import ./events { Event, Kind, day_of, ms_per_day }
+import ./events { Event, Kind, PlayerDay, day_of, ms_per_day }
 import ./history { is_player_by_player }
 import ./runs
 import ./targets { Count, DaysLate, Noise }

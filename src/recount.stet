@@ -1,11 +1,16 @@
 // Counts the events as a correct dashboard would. It never sees the targets.
-part proofs/recount
+part cells, proofs/recount
 
-import ./dashboard { is_repeat }
-import ./deliveries { Delivery, arrive_in_batches, events_of, is_delivery_of }
+import ./dashboard {
+  Figure, Question, answer, are_apart, counts_toward, in_file, is_on, is_repeat, loaded,
+  own_measure, without_duplicates,
+}
+import ./deliveries { Delivery, Label, arrive_in_batches, events_of, is_delivery_of, late_uploads }
+import ./distinct
 import ./events { Event, day_of }
 import ./history { is_player_by_player }
 import ./promises { are_possible, have_own_ids }
+import ./runs
 import ./targets { Noise }
 
 pub data Activity {
@@ -73,38 +78,104 @@ spec fn arrive_in_order(originals: [Delivery]) -> Bool {
 
 pub fn count(delivered: [Delivery]) -> Recount {
   proved require is_countable(delivered)
+  claim is_right(result, delivered)
 
   originals = delivered.partition_point(delivery => delivery.label is not :duplicate)
   var recount = Recount {}
-  for life in delivered[..originals].chunks_by(delivery => delivery.event.player) {
+  lives = delivered[..originals].chunks_by(delivery => delivery.event.player)
+  spec firsts = delivered[..originals]
+  prove originals == delivered.count(line => line.label is not :duplicate)
+  spec var done = 0
+  for n, life in lives {
+    invariant done == lives[..n].sum(past => past.size) and 0 <= done <= originals
+    invariant every cell: Cell { recount.holds(cell) == in_originals(firsts[..done], cell) }
+
+    proof next_player(firsts, n, done)
     recount.add_player(life)
+    spec done += life.size
   }
 
-  for duplicate in delivered[originals..] { recount.file_of(duplicate).duplicates += 1 }
+  proof runs.runs_cover(firsts, line => line.event.player)
+  copies = delivered[originals..]
+  for n, duplicate in copies {
+    invariant every cell: Cell {
+      recount.holds(cell) == in_originals(firsts, cell) + in_copies(copies[..n], cell)
+    }
+
+    recount.add_duplicate(duplicate)
+  }
+
+  prove every cell: Cell {
+    correct(delivered, cell) == in_originals(firsts, cell) + in_copies(copies, cell)
+  } by {
+    copies_are_removed(delivered, originals, cell)
+  }
+
   recount
 }
 
 fn Recount.add_player(edit self, life: [Delivery]) {
+  proved require is_one_players(life)
+  claim every cell: Cell { @holds(cell) == (old self).holds(cell) + in_life(life, cell) }
+
   installed = day_of(life[0].event.at)
+  @add_member(installed, life)
+  spec before = self
+  visits = life.chunks_by(delivery => day_of(delivery.event.at))
+  spec var done = 0
+  for n, visit in visits {
+    invariant done == visits[..n].sum(past => past.size) and 0 <= done <= life.size
+    invariant every cell: Cell {
+      @holds(cell) == before.holds(cell) + in_days(installed, life[..done], cell)
+    }
+
+    proof next_visit(installed, life, n, done)
+    @add_visit(installed, visit)
+    spec done += visit.size
+  }
+
+  proof runs.runs_cover(life, line => day_of(line.event.at))
+}
+
+// Adds what's counted once in a player's life.
+fn Recount.add_member(edit self, installed: Int, life: [Delivery]) {
+  claim every cell: Cell {
+    @holds(cell) == (old self).holds(cell) + as_member(installed, life, cell)
+  }
+
   edit cohort = @cohort(installed)
   cohort.installs += 1
   if life.any(delivery => delivery.event.action is :purchase(_)) { cohort.payers += 1 }
-  for delivery in life {
-    if delivery.event.action.step() is some(step) { cohort.by_step.increment(step) }
-  }
+  spec before = cohort
+  for i, delivery in life {
+    invariant cohort.installs == before.installs
+      and cohort.payers == before.payers
+      and identical(cohort.by_age, before.by_age)
+    invariant every step: Int {
+      (cohort.by_step.get(step) else 0)
+        == (before.by_step.get(step) else 0)
+          + life[..i].count(line => line.event.action.step() == step)
+    }
 
-  for visit in life.chunks_by(delivery => day_of(delivery.event.at)) {
-    @add_visit(installed, visit)
+    if delivery.event.action.step() is some(step) { cohort.by_step.get_or_insert(step, 0) += 1 }
   }
 }
 
 // Adds one player's day. None of its events is in an earlier file than the one before it, so the
 // player is counted with the first event, and the payer with the first purchase.
 fn Recount.add_visit(edit self, installed: Int, visit: [Delivery]) {
-  day = day_of(visit[0].event.at)
+  proved require is_visit(visit)
+  claim every cell: Cell {
+    @holds(cell) == (old self).holds(cell) + in_days(installed, visit, cell)
+  }
+
   first_purchase = visit.find_where(delivery => delivery.event.action is :purchase(_))
   first_late = visit.find_where(delivery => delivery.label is :late)
   for i, delivery in visit {
+    invariant every cell: Cell {
+      @holds(cell) == (old self).holds(cell) + in_days(installed, visit[..i], cell)
+    }
+
     action = delivery.event.action
     added = Activity {
       installs: Int(action is :install),
@@ -115,12 +186,50 @@ fn Recount.add_visit(edit self, installed: Int, visit: [Delivery]) {
       cents: action.cents(),
     }
 
-    @cohort(installed).by_age.get_or_insert(day - installed, Activity {}).add(added)
-    edit file = @file_of(delivery)
-    file.news.get_or_insert(day, Activity {}).add(added)
-    if delivery.label is :late { file.late += 1 } else { file.on_time += 1 }
-    if first_late == i { file.late_uploads += 1 }
+    proof next_line(installed, visit, i, added, first_late == i)
+    @add_to_cohort(installed, day_of(delivery.event.at), added)
+    @add_to_file(delivery, added, starts_upload: first_late == i)
   }
+}
+
+fn Recount.add_to_cohort(edit self, installed: Int, day: Int, added: Activity) {
+  claim every cell: Cell {
+    @holds(cell) == (old self).holds(cell) + to_cohort(installed, day, added, cell)
+  }
+
+  add_to(edit @cohort(installed).by_age, day - installed, added)
+}
+
+fn Recount.add_to_file(edit self, delivery: Delivery, added: Activity, starts_upload: Bool) {
+  proved require delivery.label is not :duplicate
+  claim every cell: Cell {
+    @holds(cell) == (old self).holds(cell) + to_file(delivery, added, starts_upload, cell)
+  }
+
+  edit file = @file_of(delivery)
+  add_to(edit file.news, day_of(delivery.event.at), added)
+  if delivery.label is :late { file.late += 1 } else { file.on_time += 1 }
+  if starts_upload { file.late_uploads += 1 }
+}
+
+fn add_to(edit totals: Map<Int, Activity>, key: Int, added: Activity) {
+  claim every other: Int {
+    every column: Column {
+      column.of(totals.get(other) else Activity {})
+        == column.of((old totals).get(other) else Activity {})
+          + if other == key { column.of(added) } else { 0 }
+    }
+  }
+
+  totals.get_or_insert(key, Activity {}).add(added)
+}
+
+fn Recount.add_duplicate(edit self, duplicate: Delivery) {
+  claim every cell: Cell {
+    @holds(cell) == (old self).holds(cell) + in_copies([duplicate], cell)
+  }
+
+  @file_of(duplicate).duplicates += 1
 }
 
 fn Recount.cohort(edit self, installed: Int) -> edit CohortCount {

@@ -32,3 +32,7 @@ pub proof fn run_is_whole<T: Exact, K: Key>(items: [T], key: fn(T) -> K, number:
   prove every i in 0..items.size { (key(items[i]) == key(items[0])) == (i < first) }
   if number > 0 { run_is_whole(items[first..], key, number - 1) }
 }
+
+pub proof fn runs_cover<T: Exact, K: Key>(items: [T], key: fn(T) -> K) {
+  claim items.chunks_by(key).sum(run => run.size) == items.size
+}

@@ -105,3 +105,26 @@ pub proof fn uploads_ignore_order(a: [Delivery], b: [Delivery]) {
     b.filter(each => each.label is :late).map(each => each.event.player_day()),
   )
 }
+
+spec fn late_days(lines: [Delivery]) -> [PlayerDay] {
+  lines.filter(each => each.label is :late).map(each => each.event.player_day())
+}
+
+pub proof fn uploads_add_up(a: [Delivery], b: [Delivery]) {
+  require every x in a {
+    every y in b { x.event.player_day() != y.event.player_day() }
+  }
+
+  claim late_uploads(a + b) == late_uploads(a) + late_uploads(b)
+
+  prove late_days(a + b) == late_days(a) + late_days(b)
+
+  distinct.apart(late_days(a), late_days(b))
+}
+
+pub proof fn one_days_uploads(lines: [Delivery], day: PlayerDay) {
+  require every line in lines { line.event.player_day() == day }
+  claim late_uploads(lines) == Int(any line in lines { line.label is :late })
+
+  distinct.all_alike(late_days(lines), day)
+}
