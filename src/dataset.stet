@@ -5,22 +5,24 @@ import ./dashboard { without_duplicates }
 import ./deliveries { Delivery }
 import ./population
 import ./promises
-import ./recount
-import ./tables { Table }
+import ./recount { Recount }
 import ./targets { Targets }
 
 // Each cohort takes the random stream of its day number, and this is past them all.
 const delivery_stream = 1 << 32
 
-pub data Dataset { delivered: List<Delivery>, tables: List<Table> }
+pub data Dataset { delivered: List<Delivery>, counted: Recount }
+
+pub spec fn is_right(made: Dataset, stated: Targets) -> Bool {
+  promises.are_kept(made.delivered, stated)
+    and recount.is_right(made.counted, made.delivered)
+    and made.delivered.sorted((a, b) => a.received.ms() < b.received.ms())
+}
 
 // With no ports, it has no clock and no source of chance but the seed.
 pub fn invent(stated: Targets) -> Dataset uses nothing {
   claim succeeds == can_be_met(stated)
-  claim if succeeds { promises.are_kept(result.delivered, stated) }
-  claim if succeeds {
-    result.delivered.sorted((a, b) => a.received.ms() < b.received.ms())
-  }
+  claim if succeeds { is_right(result, stated) }
 
   // The noise doesn't change what anybody did.
   claim if succeeds {
@@ -37,5 +39,6 @@ pub fn invent(stated: Targets) -> Dataset uses nothing {
   spec by_player = delivered
   delivered.sort_by_int(delivery => delivery.received.ms())
   proof promises.delivering_keeps_them(by_player, delivered, played, stated)
-  Dataset { delivered, tables: tables.all(stated, counted) }
+  proof recount.sorting_keeps_it_right(counted, delivered, by_player)
+  Dataset { delivered, counted }
 }

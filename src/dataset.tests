@@ -1,9 +1,16 @@
 import ./events { Event }
 import ./samples { Person }
+import ./tables
 import ./targets { Noise }
 import ./targets_file
 
-fn Dataset.rows(self, name: Str) -> List<Str> {
+data Expected { tables: List<tables.Table> }
+
+fn expected_for(stated: Targets) -> Expected {
+  Expected { tables: tables.all(stated, invent(stated).counted) }
+}
+
+fn Expected.rows(self, name: Str) -> List<Str> {
   found = @tables.first_where(each => each.name == name) else panic("there's no such table")
   copy found.text.lines()[1..]
 }
@@ -14,7 +21,7 @@ test "the tables show the stated figures, whatever the seed and the noise" (seed
     + `"2027-01-04": {"installs": 8, "returning": {"D1": 3, "D3": 2},`
     + `"tutorial": {"move": 6, "aim, fire": 4}, "payers": 3,`
     + `"spending": {"D0": {"payers": 2, "cents": 598}, "D3": {"payers": 2, "cents": 2}}}}}`
-  made = invent(Targets { ..targets_file.parse(source), seed })
+  made = expected_for(Targets { ..targets_file.parse(source), seed })
 
   expect made.rows("retention") == [
     "2027-01-03,0,0,0,",
@@ -30,8 +37,9 @@ test "the tables show the stated figures, whatever the seed and the noise" (seed
 }
 
 test "no cohorts give no events and empty tables" {
-  made = invent(targets_file.parse(`{"cohorts": {}}`))
-  expect made.delivered.is_empty() and made.tables.all(each => each.text.lines().size == 1)
+  stated = targets_file.parse(`{"cohorts": {}}`)
+  expect invent(stated).delivered.is_empty()
+  expect expected_for(stated).tables.all(each => each.text.lines().size == 1)
 }
 
 test "neither noise nor another cohort changes what a player does" (

@@ -21,6 +21,15 @@ data Generate {
 Command is cli.Cli
 Generate is cli.Cli { out as "-o --out FOLDER" }
 
+// Whichever command writes, it's for the targets in the text that it saves, and they passed the
+// check.
+claim before output.save(_, source, stated, _) {
+  (any targets_file.parse(text) returned parsed { text == source and parsed == stated })
+    and contradictions.refuse_any(stated) returned _
+}
+
+claim never uses files except [files.read, output.save]
+
 fn describe(stated: Targets) -> Text {
   players = stated.players().with_noun("player", "players")
   cents = stated.cents().with_noun("cent", "cents")
@@ -34,12 +43,10 @@ fn check(file: Path) {
 }
 
 fn generate(file: Path, folder: Path) {
-  claim before output.save(_, _, _, _) { contradictions.refuse_any returned _ }
-
   source = io.read_text(file)
   stated = targets_file.parse(source)
   made = dataset.invent(stated)
-  output.save(folder, source, stated.step_names, made)
+  output.save(folder, source, stated, made)
   lines = made.delivered.size.with_noun("line", "lines")
   Console.print("Wrote {describe(stated)}, in {lines} of events.")
 }

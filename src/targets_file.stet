@@ -49,7 +49,7 @@ DayName is FromText {
   }
 }
 
-pub fn parse(source: Str) -> Targets {
+pub fn parse(source: Str) -> Targets uses nothing {
   stated = json.decode_strict<StatedTargets>(source) catch e { fail json_mistake(e) }
 
   var names = Set<Text>()

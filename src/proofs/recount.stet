@@ -459,3 +459,50 @@ proof fn only_loaded_firsts_stay(firsts: [Delivery], copies: [Delivery], file: I
 
   only_firsts_stay(loaded(firsts, file), loaded(copies, file))
 }
+
+pub proof fn sorting_keeps_it_right(counted: Recount, sorted: [Delivery], delivered: [Delivery]) {
+  require is_right(counted, delivered) and is_permutation(sorted, delivered)
+  claim is_right(counted, sorted)
+
+  prove every cell: Cell { correct(sorted, cell) == correct(delivered, cell) } by {
+    cell_ignores_order(sorted, delivered, cell)
+  }
+}
+
+proof fn cell_ignores_order(a: [Delivery], b: [Delivery], cell: Cell) {
+  require is_permutation(a, b)
+  claim correct(a, cell) == correct(b, cell)
+
+  match cell {
+    :installs(installed) =>
+      answer_ignores_order(a, b, Question { figure: :installs, installed, day: none })
+    :payers(installed) =>
+      answer_ignores_order(a, b, Question { figure: :payers, installed, day: none })
+    :reached(installed, step) =>
+      answer_ignores_order(a, b, Question { figure: :reached(step), installed, day: none })
+    :at_age(installed, age, column) => answer_ignores_order(a, b, Question {
+      figure: column.figure(),
+      installed,
+      day: installed + age,
+    })
+    :news(file, day, column) => {
+      question = Question { figure: column.figure(), installed: none, day }
+      permutation_filter(a, b, line => day_of(line.received) <= file)
+      permutation_filter(a, b, line => day_of(line.received) <= file - 1)
+      answer_ignores_order(loaded(a, file), loaded(b, file), question)
+      answer_ignores_order(loaded(a, file - 1), loaded(b, file - 1), question)
+    }
+    :lines(file, _) | :late_uploads(file) => {
+      permutation_filter(a, b, line => day_of(line.received) == file)
+      deliveries.uploads_ignore_order(in_file(a, file), in_file(b, file))
+    }
+  }
+}
+
+proof fn answer_ignores_order(a: [Delivery], b: [Delivery], question: Question) {
+  require is_permutation(a, b)
+  claim answer(without_duplicates(a), question) == answer(without_duplicates(b), question)
+
+  promises.removal_ignores_order(a, b)
+  dashboard.order_is_ignored(without_duplicates(a), without_duplicates(b), question)
+}
