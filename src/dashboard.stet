@@ -63,7 +63,7 @@ pub spec fn measure(played: [Event], figure: Figure) -> Int {
   match figure {
     :installs | :sessions | :purchases => played.count(event => counts_toward(event, figure))
     :players | :payers | :reached(_) => distinct.count(players_behind(played, figure))
-    :cents => played.sum(event => event.action.cents())
+    :cents => played.sum(event => if event.action is :purchase(cents) { cents } else { 0 })
   }
 }
 

@@ -40,10 +40,18 @@ pub fn Action.step(self) -> Int? {
 }
 
 // A day is a UTC date, counted from the start of 1970.
-pub fn day_of(moment: Moment) -> Int { moment.ms().floor_div(ms_per_day) }
+pub fn day_of(moment: Moment) -> Int {
+  claim result * 24h.ms() <= moment.ms() < (result + 1) * 24h.ms()
+
+  moment.ms().floor_div(ms_per_day)
+}
 
 pub data PlayerDay { player: u64, day: Int }
 
-pub fn Event.player_day(self) -> PlayerDay { PlayerDay { player: @player, day: day_of(@at) } }
+pub fn Event.player_day(self) -> PlayerDay {
+  claim result.player == @player and result.day == day_of(@at)
+
+  PlayerDay { player: @player, day: day_of(@at) }
+}
 
 pub fn date_of(day: Int) -> time.Date { time.Date.from_day_number(day) }

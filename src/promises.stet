@@ -78,7 +78,10 @@ spec fn comes_after_install(played: [Event], event: Event) -> Bool {
 spec fn comes_after_previous_step(played: [Event], event: Event) -> Bool {
   if event.action is :tutorial_step(step) and step > 0 {
     any earlier in played {
-      earlier.player == event.player and earlier.action.step() == step - 1 and earlier.at < event.at
+      earlier.player == event.player
+        and earlier.action is :tutorial_step(previous)
+        and previous == step - 1
+        and earlier.at < event.at
     }
   }
 }
