@@ -17,10 +17,11 @@ data Line is Json {
 
 pub fn line(delivery: Delivery, step_names: [Text]) -> Text {
   event = delivery.event
+  player_id = ids.player_text(event.player)
   json.encode(Line {
-    event_id: ids.event_text(event.player, event.number),
-    session_id: ids.session_text(event.player, event.session),
-    player_id: ids.player_text(event.player),
+    event_id: ids.event_text(player_id, event.number),
+    session_id: ids.session_text(player_id, event.session),
+    player_id,
     event: event.action.kind().name,
     step: event.action.step().map(step => copy step_names[step]),
     cents: if event.action is :purchase(cents) { cents } else { none },

@@ -12,9 +12,9 @@ pub fn player(seed: Int, installed: DayNumber, position: Count) -> u64 {
 
 pub fn player_text(id: u64) -> Text { "p{id.hex(16)}" }
 
-pub fn event_text(id: u64, number: Size) -> Text { "{player_text(id)}-e{number}" }
+pub fn event_text(player_id: Str, number: Size) -> Text { "{player_id}-e{number}" }
 
-pub fn session_text(id: u64, session: Size) -> Text { "{player_text(id)}-s{session}" }
+pub fn session_text(player_id: Str, session: Size) -> Text { "{player_id}-s{session}" }
 
 // No two players share an id, in one cohort or in different ones.
 pub proof fn players_differ(
@@ -36,6 +36,6 @@ pub proof fn players_differ(
 // Ids that differ still do once they're written out.
 pub proof fn texts_differ(a: u64, m: Size, b: u64, n: Size) {
   claim (player_text(a) == player_text(b)) == (a == b)
-  claim (event_text(a, m) == event_text(b, n)) == (a == b and m == n)
-  claim (session_text(a, m) == session_text(b, n)) == (a == b and m == n)
+  claim (event_text(player_text(a), m) == event_text(player_text(b), n)) == (a == b and m == n)
+  claim (session_text(player_text(a), m) == session_text(player_text(b), n)) == (a == b and m == n)
 }
