@@ -1,3 +1,5 @@
+import ./samples
+
 fn complaint(source: Str) -> Text {
   _ = parse(source) catch e { return e.message }
   "accepted"
@@ -87,4 +89,42 @@ test "a damaged file is read or refused, without a panic" (position: u16, new_by
   at = Int(position) % source.size
   if new_byte is some(byte) { source[at] = byte } else { source.truncate(at) }
   expect not complaint(source.utf8_lossy()).is_empty()
+}
+
+// The claims begin with what's read, so a figure that changed here would pass them all.
+test "any figures are read just as they're stated, whether or not they agree" (
+  seed: Int,
+  counts: [Count; 10],
+  cents: [u32; 2],
+  max_days_late: u16,
+) {
+  [installs, d0, d2, first, second, d2_payers, d5_payers, payers, duplicates, late_uploads] = counts
+  noise = Noise { duplicates, late_uploads, max_days_late: Int(max_days_late) + 1 }
+  source = """
+    \{"seed": {seed}, "tutorial_steps": ["b", "a"], "duplicates": {duplicates},
+    "late_uploads": {late_uploads}, "max_days_late": {noise.max_days_late},
+    "cohorts": \{"2027-01-04": \{"installs": {installs}, "payers": {payers},
+    "returning": \{"D2": {d2}, "D0": {d0}}, "tutorial": \{"a": {second}, "b": {first}},
+    "spending": \{"D5": \{"payers": {d5_payers}, "cents": {cents[1]}},
+    "D2": \{"payers": {d2_payers}, "cents": {cents[0]}}}}}}
+    """
+
+  expect parse(source) == Targets {
+    seed,
+    step_names: ["b", "a"],
+    cohorts: [
+      Cohort {
+        date: samples.date("2027-01-04"),
+        installs,
+        steps: [Step { name: "b", players: first }, Step { name: "a", players: second }],
+        days: [
+          Day { age: 0, players: d0 },
+          Day { age: 2, players: d2, payers: d2_payers, cents: cents[0] },
+          Day { age: 5, players: 0, payers: d5_payers, cents: cents[1] },
+        ],
+        payers,
+      },
+    ],
+    noise,
+  }
 }
