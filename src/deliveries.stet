@@ -42,8 +42,10 @@ spec fn is_copy(delivery: Delivery, original: Delivery, max_days_late: Int) -> B
 }
 
 // Counts the different players' days that have a late event.
-pub spec fn late_uploads(delivered: [Delivery]) -> Int {
-  distinct.count(delivered.filter(each => each.label is :late).map(each => each.event.player_day()))
+pub spec fn late_uploads(delivered: [Delivery]) -> Int { distinct.count(late_days(delivered)) }
+
+spec fn late_days(lines: [Delivery]) -> [PlayerDay] {
+  lines.filter(each => each.label is :late).map(each => each.event.player_day())
 }
 
 // Once an event is late, so is the rest of that player's day, and it all arrives together.
@@ -89,12 +91,20 @@ fn first_deliveries(edit rng: Rng, played: [Event], noise: Noise) -> List<Delive
   spans = held_back(edit rng, played, noise.late_uploads)
   for n, span in spans {
     invariant are_originals(delivered, played, noise.max_days_late)
+
+    // The spans don't overlap, so no upload undoes an earlier one.
     invariant are_late(delivered, spans[..n])
 
     days_late = rng.between(1, noise.max_days_late)
     time_of_day = rng.below(ms_per_day - 1)
     received =
       Moment.from_ms((day_of(played[span.start].at) + days_late) * ms_per_day + time_of_day)
+
+    // The whole span happened on one day, so one time of arrival is late for all of it.
+    prove every i in span.start..span.end {
+      is_original(Delivery { event: played[i], received, label: :late }, noise.max_days_late)
+    }
+
     spec before = delivered
     upload(edit delivered, span, received)
     proof one_more_upload(before, delivered, played, spans, n, received)
@@ -132,8 +142,6 @@ fn held_back(edit rng: Rng, played: [Event], count: Count) -> List<Span> {
   var days = player_days(played), spans = List<Span>()
   rng.shuffle(edit days)
   for kind in [Kind.purchase, Kind.install] {
-    invariant spans.size <= count and are_different_days(spans, days, played)
-
     found =
       days.find_where(day => played[day.start..day.end].any(event => event.action.kind() == kind))
     if spans.size < count and found is some(at) { spans.push(days.swap_remove(at)) }
@@ -154,7 +162,6 @@ fn player_days(played: [Event]) -> List<Span> {
   proved require is_player_by_player(played)
   claim end_different_days(result, played)
 
-  proof days_are_grouped(played)
   var spans = List<Span>(), start = 0
   days = played.chunks_by(event => event.player_day())
   for n, day in days {

@@ -30,6 +30,4 @@ pub proof fn same_members<K: Key>(a: [K], b: [K]) {
 pub proof fn all_alike<K: Key>(keys: [K], only: K) {
   require every key in keys { key == only }
   claim count(keys) == Int(keys.size > 0)
-
-  if keys.size > 0 { same_members(keys, [only]) }
 }

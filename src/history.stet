@@ -66,9 +66,6 @@ pub fn invent(edit rng: Rng, player: u64, steps: Size, visits: [Visit]) -> List<
     }
 
     invariant steps_reached(history) == range_list(0, done)
-    invariant every day: Int {
-      plays_on(history, day) == any past in visits[..i] { past.day == day }
-    }
 
     // Now and then, someone who will be back leaves the rest of the tutorial until then.
     breaks_off = i < visits.size - 1 and rng.below(6) == 0

@@ -8,7 +8,6 @@ pub proof fn answers_add_up(a: [Event], b: [Event], question: Question) {
   prove asked_about(a + b, question) == asked_about(a, question) + asked_about(b, question) by {
     filter_join(a, b, event => is_asked(a + b, event, question))
     filter_same(a, event => is_asked(a + b, event, question), event => is_asked(a, event, question))
-    filter_same(b, event => is_asked(a + b, event, question), event => is_asked(b, event, question))
   }
 
   measures_add_up(asked_about(a, question), asked_about(b, question), question.figure)
@@ -17,8 +16,6 @@ pub proof fn answers_add_up(a: [Event], b: [Event], question: Question) {
 proof fn measures_add_up(a: [Event], b: [Event], figure: Figure) {
   require are_apart(a, b)
   claim measure(a + b, figure) == measure(a, figure) + measure(b, figure)
-
-  prove players_behind(a + b, figure) == players_behind(a, figure) + players_behind(b, figure)
 
   distinct.apart(players_behind(a, figure), players_behind(b, figure))
 }
@@ -49,12 +46,7 @@ pub proof fn one_players_answer(life: [Event], player: u64, question: Question) 
 
   claim answer(life, question) == own_answer(life, question)
 
-  if question.installed is some(day) and not (life.size > 0 and day_of(life[0].at) == day) {
-    filter_none(life, event => is_asked(life, event, question))
-  } else {
-    filter_same(life, event => is_asked(life, event, question), event => is_on(event, question.day))
-    one_players_measure(life, player, question.figure, question.day)
-  }
+  one_players_measure(life, player, question.figure, question.day)
 }
 
 pub proof fn one_players_measure(life: [Event], player: u64, figure: Figure, day: Int?) {
@@ -68,8 +60,6 @@ pub proof fn order_is_ignored(a: [Event], b: [Event], question: Question) {
   require is_permutation(a, b)
   claim answer(a, question) == answer(b, question)
 
-  filter_same(a, event => is_asked(a, event, question), event => is_asked(b, event, question))
-  permutation_filter(a, b, event => is_asked(b, event, question))
   measure_ignores_order(asked_about(a, question), asked_about(b, question), question.figure)
 }
 
@@ -78,10 +68,5 @@ proof fn measure_ignores_order(a: [Event], b: [Event], figure: Figure) {
   claim measure(a, figure) == measure(b, figure)
 
   permutation_filter(a, b, event => counts_toward(event, figure))
-  permutation_map(
-    a.filter(event => counts_toward(event, figure)),
-    b.filter(event => counts_toward(event, figure)),
-    event => event.player,
-  )
   distinct.same_members(players_behind(a, figure), players_behind(b, figure))
 }

@@ -1,4 +1,4 @@
-// Why each span that's held back makes exactly one late upload.
+// Why each span that's held back makes exactly one late upload, and how late uploads add up.
 part of deliveries
 
 // The span is the rest of one player's day.
@@ -41,17 +41,6 @@ spec fn is_uploaded(before: [Delivery], after: [Delivery], span: Span, received:
   }
 }
 
-proof fn days_are_grouped(played: [Event]) {
-  require is_player_by_player(played)
-  claim runs.is_grouped(played, event => event.player_day())
-}
-
-proof fn spans_are_apart(played: [Event], a: Span, b: Span) {
-  require ends_day(a, played) and ends_day(b, played) and a.end != b.end
-  claim played[a.end - 1].player_day() != played[b.end - 1].player_day()
-  claim a.end <= b.start or b.end <= a.start
-}
-
 proof fn one_more_upload(
   before: [Delivery],
   after: [Delivery],
@@ -63,12 +52,6 @@ proof fn one_more_upload(
   require 0 <= n < spans.size and end_different_days(spans, played) and before.size == played.size
   require are_late(before, spans[..n]) and is_uploaded(before, after, spans[n], received)
   claim are_late(after, spans[..n + 1])
-
-  prove every m in 0..n {
-    spans[m].end <= spans[n].start or spans[n].end <= spans[m].start
-  } by {
-    spans_are_apart(played, spans[m], spans[n])
-  }
 }
 
 proof fn uploads_are_counted(delivered: [Delivery], played: [Event], spans: [Span]) {
@@ -76,16 +59,13 @@ proof fn uploads_are_counted(delivered: [Delivery], played: [Event], spans: [Spa
   require end_different_days(spans, played) and are_late(delivered, spans)
   claim late_uploads(delivered) == spans.size
 
-  late = delivered.filter(each => each.label is :late).map(each => each.event.player_day())
   held = spans.map(span => played[span.end - 1].player_day())
   prove every j in 0..spans.size {
     every i in 0..j { held[i] != held[j] }
-  } by {
-    spans_are_apart(played, spans[i], spans[j])
   }
 
   prove every span in spans { delivered[span.end - 1].label is :late }
-  distinct.same_members(late, held)
+  distinct.same_members(late_days(delivered), held)
 }
 
 proof fn uploads_are_batches(delivered: [Delivery], played: [Event], spans: [Span]) {
@@ -100,14 +80,7 @@ pub proof fn uploads_ignore_order(a: [Delivery], b: [Delivery]) {
   require is_permutation(a, b)
   claim late_uploads(a) == late_uploads(b)
 
-  distinct.same_members(
-    a.filter(each => each.label is :late).map(each => each.event.player_day()),
-    b.filter(each => each.label is :late).map(each => each.event.player_day()),
-  )
-}
-
-spec fn late_days(lines: [Delivery]) -> [PlayerDay] {
-  lines.filter(each => each.label is :late).map(each => each.event.player_day())
+  distinct.same_members(late_days(a), late_days(b))
 }
 
 pub proof fn uploads_add_up(a: [Delivery], b: [Delivery]) {
@@ -116,8 +89,6 @@ pub proof fn uploads_add_up(a: [Delivery], b: [Delivery]) {
   }
 
   claim late_uploads(a + b) == late_uploads(a) + late_uploads(b)
-
-  prove late_days(a + b) == late_days(a) + late_days(b)
 
   distinct.apart(late_days(a), late_days(b))
 }

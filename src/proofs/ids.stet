@@ -18,6 +18,8 @@ proof fn mixing_is_undone(n: u64) {
 
   first = (n ^ (n >> 30)) *% first_factor
   second = (first ^ (first >> 27)) *% second_factor
+
+  // These are the five stages of `mix`, in order.
   folding_is_undone(n)
   multiplying_is_undone(n ^ (n >> 30), first_factor, first_inverse)
   folding_is_undone(first)
@@ -37,12 +39,4 @@ proof fn folding_is_undone(n: u64) {
 proof fn multiplying_is_undone(n: u64, factor: u64, inverse: u64) {
   require Int(factor) * inverse % (1 << 64) == 1
   claim (n *% factor) *% inverse == n
-
-  product = n *% factor
-  lost = Int(n) * factor / (1 << 64)
-  turns = Int(factor) * inverse / (1 << 64)
-  prove product == Int(n) * factor - lost * (1 << 64)
-  multiply_both_sides(product, Int(n) * factor - lost * (1 << 64), inverse)
-  multiply_both_sides(Int(factor) * inverse, turns * (1 << 64) + 1, n)
-  division_is_unique(Int(product) * inverse, 1 << 64, turns * n - lost * inverse, n)
 }

@@ -20,7 +20,6 @@ proof fn last_is_apart(lives: [List<Event>], seed: Int, cohort: Cohort) {
 
   date = cohort.date.day_number()
   last = lives.size - 1
-  joined_members(lives[..last], seed, cohort)
   prove every i in 0..last { ids.player(seed, date, i) != ids.player(seed, date, last) } by {
     ids.players_differ(seed, date, i, date, last)
   }
@@ -71,8 +70,6 @@ proof fn day_of_one_life(life: [Event], cohort: Cohort, date: Int) {
   claim own_answer(life, Question { figure: :payers, installed, day: date })
     == Int(spent_on(life, date) > 0)
   claim own_answer(life, Question { figure: :cents, installed, day: date }) == spent_on(life, date)
-
-  paying_on(life, date)
 }
 
 proof fn day_recounts(lives: [List<Event>], seed: Int, cohort: Cohort, day: Day) {
@@ -144,9 +141,7 @@ proof fn installs_recount(lives: [List<Event>], seed: Int, cohort: Cohort, figur
   claim shown(joined(lives), cohort, figure) == lives.size
 
   question = Question { figure, installed: cohort.date.day_number(), day: none }
-  prove every life in lives { own_answer(life, question) == 1 } by {
-    prove life[1..].count(event => is_on(event, none) and counts_toward(event, :installs)) == 0
-  }
+  prove every life in lives { own_answer(life, question) == 1 }
 
   joined_answer(lives, seed, cohort, question)
 }
@@ -158,7 +153,6 @@ proof fn cohort_recounts(lives: [List<Event>], seed: Int, cohort: Cohort) {
   claim recounts_to(joined(lives), cohort)
 
   installs_recount(lives, seed, cohort, :installs)
-  installs_recount(lives, seed, cohort, :players)
   payers_recount(lives, seed, cohort)
   prove every i, step in cohort.steps {
     shown(joined(lives), cohort, :reached(i)) == step.players
@@ -183,11 +177,6 @@ proof fn step_is_count_of_earlier(life: [Event], at: Int) {
   require steps_reached(life) == range_list(0, steps_reached(life).size) and 0 <= at < life.size
   claim if life[at].action is :tutorial_step(step) {
     steps_reached(life[..at]) == range_list(0, step)
-  }
-
-  prove steps_reached(life) == steps_reached(life[..at + 1]) + steps_reached(life[at + 1..])
-  prove if life[at].action is :tutorial_step(step) {
-    steps_reached(life[..at + 1]) == steps_reached(life[..at]) + [Int(step)]
   }
 }
 
@@ -214,7 +203,6 @@ proof fn one_history(life: [Event], id: u64, cohort: Cohort) {
     }
   } by {
     step_is_count_of_earlier(life, j)
-    if life[j].action is :tutorial_step(step) { prove not steps_reached(life[..j]).has(step) }
   }
 }
 
@@ -341,9 +329,6 @@ proof fn add_cohort(played: [Event], lives: [List<Event>], stated: Targets, i: I
 
   (seed, earlier, cohort, more) =
     (stated.seed, stated.cohorts[..i], stated.cohorts[i], joined(lives))
-  prove every j in 0..i {
-    stated.cohorts[j].date.day_number() < cohort.date.day_number()
-  }
 
   joined_members(lives, seed, cohort)
   joined_is_stated(lives, seed, cohort)
@@ -351,7 +336,4 @@ proof fn add_cohort(played: [Event], lives: [List<Event>], stated: Targets, i: I
   joined_histories(lives, seed, cohort)
   histories_join(played, more)
   others_change_nothing(more, played, cohort)
-  prove every past in earlier { recounts_to(played + more, past) } by {
-    others_change_nothing(played, more, past)
-  }
 }

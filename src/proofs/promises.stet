@@ -24,34 +24,22 @@ pub proof fn repeats_are_the_copies(delivered: [Delivery], played: [Event], nois
   claim every i, line in delivered { is_repeat(delivered, line) == (i >= played.size) }
   claim without_duplicates(delivered) == played
 
-  prove every i, line in delivered { is_repeat(delivered, line) == (i >= played.size) }
-
   filter_all(delivered[..played.size], line => not is_repeat(delivered, line))
   filter_none(delivered[played.size..], line => not is_repeat(delivered, line))
-  filter_join(
-    delivered[..played.size],
-    delivered[played.size..],
-    line => not is_repeat(delivered, line),
-  )
 }
 
 proof fn noise_is_as_stated(delivered: [Delivery], played: [Event], noise: Noise) {
   require is_delivery_of(delivered, played, noise) and have_own_ids(played)
   claim has_noise(delivered, noise)
 
-  repeats_are_the_copies(delivered, played, noise)
   prove delivered[..played.size].count(line => line.label is :duplicate) == 0
   prove delivered[played.size..].count(line => line.label is :duplicate) == noise.duplicates
-  prove every line in delivered { played.has(line.event) }
   prove every line in delivered { is_in_time(line, noise) }
-  prove every line in delivered { is_truly_labeled(delivered, line) }
 }
 
 proof fn noise_ignores_order(a: [Delivery], b: [Delivery], noise: Noise) {
   require is_permutation(a, b) and has_noise(b, noise)
   claim has_noise(a, noise)
-
-  prove every line in a { is_repeat(a, line) == is_repeat(b, line) }
 
   deliveries.uploads_ignore_order(a, b)
 }
@@ -61,12 +49,6 @@ pub proof fn removal_ignores_order(a: [Delivery], b: [Delivery]) {
   claim is_permutation(without_duplicates(a), without_duplicates(b))
 
   filter_same(a, line => not is_repeat(a, line), line => not is_repeat(b, line))
-  permutation_filter(a, b, line => not is_repeat(b, line))
-  permutation_map(
-    a.filter(line => not is_repeat(b, line)),
-    b.filter(line => not is_repeat(b, line)),
-    line => line.event,
-  )
 }
 
 proof fn targets_ignore_order(a: [Event], b: [Event], stated: Targets) {

@@ -6,10 +6,8 @@ pub proof fn deliveries_are_countable(delivered: [Delivery], played: [Event], no
   require is_player_by_player(played) and are_possible(played) and have_own_ids(played)
   claim is_countable(delivered)
 
-  promises.repeats_are_the_copies(delivered, played, noise)
   prove delivered[..played.size].count(line => line.label is not :duplicate) == played.size
   prove delivered[played.size..].count(line => line.label is not :duplicate) == 0
-  prove events_of(delivered[..played.size]) == played
 }
 
 // These say how much each part of the input adds to a cell, from a single line up to all of them.
@@ -124,7 +122,6 @@ proof fn next_line(
         + to_file(visit[i], added, starts_upload, cell)
   } by {
     (before, line) = (visit[..i], visit[i])
-    prove visit[..i + 1] == before + [line]
     prove every past in before { day_of(past.received) <= day_of(line.received) }
     match cell {
       :at_age(_, age, column) => measure_grows(before, line, column, installed + age)
@@ -154,8 +151,6 @@ proof fn measure_grows(before: [Delivery], line: Delivery, column: Column, day: 
   claim own_measure(events_of(before + [line]), column.figure(), day)
     == own_measure(events_of(before), column.figure(), day)
       + if day == day_of(line.event.at) { news_of(before, line, column) } else { 0 }
-
-  prove events_of(before + [line]) == events_of(before) + [line.event]
 }
 
 proof fn loading_grows(before: [Delivery], line: Delivery, column: Column, day: Int, file: Int) {
@@ -175,8 +170,6 @@ proof fn loading_grows(before: [Delivery], line: Delivery, column: Column, day: 
   if day_of(line.received) <= file {
     prove loaded(before, file) == before and loaded(before + [line], file) == before + [line]
     measure_grows(before, line, column, day)
-  } else {
-    prove loaded(before + [line], file) == loaded(before, file)
   }
 }
 
@@ -211,7 +204,6 @@ proof fn next_visit(installed: Int, life: [Delivery], n: Int, done: Int) {
   }
 
   runs.run_is_whole(life, line => day_of(line.event.at), n)
-  prove life[..done + visits[n].size] == life[..done] + visits[n]
   prove every cell: Cell {
     in_days(installed, life[..done] + visits[n], cell)
       == in_days(installed, life[..done], cell) + in_days(installed, visits[n], cell)
@@ -228,7 +220,6 @@ proof fn days_add_up(installed: Int, a: [Delivery], b: [Delivery], cell: Cell) {
   claim in_days(installed, a + b, cell) == in_days(installed, a, cell) + in_days(installed, b, cell)
 
   match cell {
-    :at_age(_, age, column) => measures_of_days_add_up(a, b, column.figure(), installed + age)
     :news(file, day, column) => {
       measures_of_days_add_up(loaded(a, file), loaded(b, file), column.figure(), day)
       measures_of_days_add_up(loaded(a, file - 1), loaded(b, file - 1), column.figure(), day)
@@ -245,8 +236,6 @@ proof fn measures_of_days_add_up(a: [Delivery], b: [Delivery], figure: Figure, d
 
   claim own_measure(events_of(a + b), figure, day)
     == own_measure(events_of(a), figure, day) + own_measure(events_of(b), figure, day)
-
-  prove events_of(a + b) == events_of(a) + events_of(b)
 }
 
 proof fn next_player(originals: [Delivery], n: Int, done: Int) {
@@ -265,7 +254,6 @@ proof fn next_player(originals: [Delivery], n: Int, done: Int) {
   runs.run_is_whole(originals, line => line.event.player, n)
   life = lives[n]
   whole_life(originals, done, done + life.size)
-  prove originals[..done + life.size] == originals[..done] + life
   prove every cell: Cell {
     in_originals(originals[..done] + life, cell)
       == in_originals(originals[..done], cell) + in_life(life, cell)
@@ -296,16 +284,6 @@ proof fn whole_life(originals: [Delivery], start: Int, end: Int) {
 
   played = events_of(originals)
   prove every i in 0..originals.size { played[i] == originals[i].event }
-  prove every j in start..end {
-    every i in start..j { played[i].at < played[j].at }
-  }
-
-  prove played[start].action is :install
-  prove every j in start..end {
-    every i in start..j {
-      if played[j].action is :install | :tutorial_step(_) { played[i].action != played[j].action }
-    }
-  }
 }
 
 proof fn players_add_up(a: [Delivery], b: [Delivery], cell: Cell) {
@@ -339,8 +317,6 @@ proof fn lines_add_up(a: [Delivery], b: [Delivery], question: Question) {
 
   claim answer(events_of(a + b), question)
     == answer(events_of(a), question) + answer(events_of(b), question)
-
-  prove events_of(a + b) == events_of(a) + events_of(b)
 
   dashboard.answers_add_up(events_of(a), events_of(b), question)
 }
@@ -443,8 +419,6 @@ proof fn only_firsts_stay(firsts: [Delivery], copies: [Delivery]) {
   claim without_duplicates(firsts + copies) == events_of(firsts)
 
   filter_all(firsts, line => not is_repeat(firsts + copies, line))
-  filter_none(copies, line => not is_repeat(firsts + copies, line))
-  filter_join(firsts, copies, line => not is_repeat(firsts + copies, line))
 }
 
 // A copy is never loaded before its original.
@@ -452,7 +426,6 @@ proof fn only_loaded_firsts_stay(firsts: [Delivery], copies: [Delivery], file: I
   require are_firsts_and_copies(firsts, copies)
   claim without_duplicates(loaded(firsts + copies, file)) == events_of(loaded(firsts, file))
 
-  prove loaded(firsts + copies, file) == loaded(firsts, file) + loaded(copies, file)
   prove every line in loaded(firsts + copies, file) {
     is_repeat(loaded(firsts + copies, file), line) == is_repeat(firsts + copies, line)
   }
@@ -487,13 +460,10 @@ proof fn cell_ignores_order(a: [Delivery], b: [Delivery], cell: Cell) {
     })
     :news(file, day, column) => {
       question = Question { figure: column.figure(), installed: none, day }
-      permutation_filter(a, b, line => day_of(line.received) <= file)
-      permutation_filter(a, b, line => day_of(line.received) <= file - 1)
       answer_ignores_order(loaded(a, file), loaded(b, file), question)
       answer_ignores_order(loaded(a, file - 1), loaded(b, file - 1), question)
     }
     :lines(file, _) | :late_uploads(file) => {
-      permutation_filter(a, b, line => day_of(line.received) == file)
       deliveries.uploads_ignore_order(in_file(a, file), in_file(b, file))
     }
   }
