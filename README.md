@@ -78,20 +78,42 @@ The tables in `expected/` count each event once, on the date when it occurred.
 
 ## What's proved, and what's only tested
 
+The proofs begin with the targets once they've been read, and end with the events and the recount
+that are handed over to be written. No command can save any others. `src/promises.stet` states the
+promises about the events, and `src/dashboard.stet` how a dashboard counts them.
+
 Proved, for every run that finishes:
-- Counting a cohort's invented histories gives exactly its stated installs, players at each step,
-  players, payers and cents on each day, and different payers. Nobody plays on any other day.
-- Each history begins with its only install, on the cohort's date. Its times strictly increase, and
-  its steps come in order, with none skipped or repeated.
-- Adding noise delivers each event once, unchanged, plus exactly the stated number of copies. Every
-  label is true. Nothing arrives before it occurs, or after `max_days_late`.
-- Nothing is written if a contradiction is found. A cohort's figures are only called contradictory
-  if no choice of who reaches each step, plays and pays could meet them.
+- **Totals.** Keep the first arrival of each event id, and count players by their ids. You get
+  exactly each cohort's stated installs, players at each step, players, payers and cents on each
+  day, and different payers. There are no other players, and nobody plays on any other day.
+- **Order.** Each player installs once, before doing anything else, and reaches the steps in order,
+  with none skipped or repeated. No two of a player's events happen at the same time.
+- **Ids.** No two players share an id, even across cohorts, and no two events do. Ids that differ
+  still do as text.
+- **Noise.** There are exactly the stated numbers of duplicates and of late uploads, and each late
+  upload is the rest of one player's day. No event is lost or changed, and every label is true.
+  Nothing arrives before it occurs, or after `max_days_late`.
+- **The figures behind the tables** are the ones that a dashboard gets from those events: for each
+  cohort, for each of its steps and days, what each file adds to each date, and each file's labels
+  and late uploads.
+- **Contradictions.** Each one that the targets have is found, once, and gets a message. None is
+  found unless its figures do disagree, and nothing is written if there is one. A cohort's figures
+  are only called contradictory if no choice of who reaches each step, plays and pays could meet
+  them. The two limits on noise are taken as NOTES.md gives them.
+
+The compiler checks that reading the targets and inventing the events use no clock, and no chance
+but the seed. That cohorts and days are in order, with none repeated, is checked on every run.
 
 Only tested:
-- Reading the targets, and the names in each message.
-- The number of late uploads, that ids are unique, that sessions are well formed, gathering the
-  cohorts into event files, and the expected tables. `test/recount.py` recounts the built program's
-  files against the targets and every table, for the example and 100 random sets of targets.
-- That a seed repeats, and that the folder appears whole or not at all and replaces nothing, even
-  with a crash, a failing disk or a second run.
+- Reading the targets, the wording and the names in each message, and the exit codes.
+- That targets which pass the check do finish, without a panic. Running out of memory isn't tested.
+- Writing the events as JSON, and dividing them into a file for each date.
+- Laying the figures out as tables: the column names, the rows, the percentages, and the sums in
+  `daily.csv`, `daily_as_of.csv`, `cumulative_cents`, a cohort's `cents` and a file's `lines`.
+- That sessions are well formed, and that a cohort's players do the same whatever the noise and the
+  other cohorts are.
+- That a seed gives the same files again, and that the folder appears whole or not at all and
+  replaces nothing, even with a crash, a failing disk or a second run.
+
+`test/recount.py` shares no code with the program. It recounts the built program's files against the
+targets, and against every table and its header, for the example and 100 random sets of targets.
