@@ -1,3 +1,4 @@
+import tasks
 import ./events { Event }
 import ./samples { Person }
 import ./tables
@@ -65,4 +66,15 @@ test "neither noise nor another cohort changes what a player does" (
 
 fn events_of(stated: Targets) -> Set<Event> {
   Set.of(invent(stated).delivered.map(delivery => delivery.event))
+}
+
+// This stops the test if inventing the players takes more memory than that.
+fn invent_within(bytes: Int, stated: Targets) -> Size {
+  tasks.isolated(limits: tasks.Limits { memory: bytes }, () => invent(stated).delivered.size)
+}
+
+test "three years of retention take little memory, if few players return" {
+  returning = List.filled_by(1095, i => "\"D{i + 1}\": 1").join(",")
+  source = `{"cohorts": {"2027-01-04": {"installs": 10000, "returning": {` + returning + "}}}}"
+  expect invent_within(20 << 20, targets_file.parse(source)) > 30_000
 }
