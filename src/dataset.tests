@@ -1,8 +1,8 @@
 import tasks
-import ./events { Event }
+import ./events { Event, date_of }
 import ./samples { Person }
 import ./tables
-import ./targets { Noise }
+import ./targets { Cohort, Day, Noise, Step }
 import ./targets_file
 
 data Expected { tables: List<tables.Table> }
@@ -77,4 +77,37 @@ test "three years of retention take little memory, if few players return" {
   returning = List.filled_by(1095, i => "\"D{i + 1}\": 1").join(",")
   source = `{"cohorts": {"2027-01-04": {"installs": 10000, "returning": {` + returning + "}}}}"
   expect invent_within(20 << 20, targets_file.parse(source)) > 30_000
+}
+
+// Each cohort's keenest player reaches every step, and plays and pays on every day.
+fn one_keen_player(cohort_count: Int, installs: Int, day_count: Int, step_count: Int) -> Targets {
+  step_names = List.filled_by(step_count, i => "step{i}")
+  cohorts = List.filled_by(cohort_count, i => Cohort {
+    date: date_of(i),
+    installs,
+    steps: step_names.map(name => Step { name, players: 1 }),
+    days: List.filled_by(day_count, age => {
+      Day { age, players: if age == 0 { installs } else { 1 }, payers: 1, cents: 99 }
+    }),
+    payers: none,
+  })
+
+  noise = Noise { duplicates: installs, late_uploads: installs, max_days_late: day_count }
+  Targets { seed: 1, step_names, cohorts, noise }
+}
+
+// A table with a cell for each player and day, or each player and step, would far exceed this.
+test "memory goes by the events, whatever the shape of the targets" {
+  (cohorts, installs, days, steps) = each(
+    (1, 4000, 1, 0),
+    (1, 4000, 4000, 0),
+    (1, 4000, 1, 8000),
+    (1, 1, 4000, 8000),
+    (4000, 1, 1, 0),
+    (20, 200, 200, 200),
+  )
+
+  stated = one_keen_player(cohorts, installs, days, steps)
+  lines = invent(stated).delivered.size
+  expect invent_within(500 * lines, stated) == lines
 }
