@@ -11,7 +11,8 @@ should show. Load the events, and compare your dashboard with the tables.
 The output folder has to be new or empty, and its parent has to exist. The exit code is 1 for
 contradictory targets, 2 for a command or a file that can't be understood, and 3 if the output can't
 be written. Events are held in memory: 900,000 players with 19 million events took 16 seconds and
-2.4 GB, and filled 4.2 GB of disk.
+2.4 GB, and filled 4.2 GB of disk. Each stated day also takes about 20 ms for a million installs,
+however few of them return.
 
 ## Targets
 

@@ -51,10 +51,7 @@ pub fn invent(edit rng: Rng, player: u64, steps: Size, visits: [Visit]) -> List<
   claim is_numbered(result, player)
   claim every event in result { event.action != :purchase(0) }
   claim steps_reached(result) == range_list(0, steps)
-  claim every day: Int {
-    plays_on(result, day) == any visit in visits { visit.day == day }
-  }
-
+  claim every day: Int { plays_on(result, day) == comes_on(visits, day) }
   claim every day: Int { spent_on(result, day) == planned_cents(visits, day) }
 
   var history = List<Event>(), done = 0
@@ -78,6 +75,10 @@ pub fn invent(edit rng: Rng, player: u64, steps: Size, visits: [Visit]) -> List<
   }
 
   history
+}
+
+pub spec fn comes_on(visits: [Visit], day: Int) -> Bool {
+  any visit in visits { visit.day == day }
 }
 
 pub spec fn planned_cents(visits: [Visit], day: Int) -> Int {

@@ -6,15 +6,15 @@ import ./contradictions { is_consistent }
 import ./dashboard { Figure, Question, answer, are_apart, counts_toward, is_on, own_answer }
 import ./events { Event, day_of }
 import ./history {
-  Visit, installs_first, is_in_time_order, is_numbered, is_player_by_player, planned_cents,
-  plays_on, spent_on, steps_reached,
+  Visit, comes_on, installs_first, is_in_time_order, is_numbered, is_player_by_player,
+  planned_cents, plays_on, spent_on, steps_reached,
 }
 import ./ids
 import ./promises {
   are_possible, have_own_ids, is_stated, meets_targets, recounts_to, shown, shown_at,
 }
-import ./roster { Roster, RosterDay, ever_paid, has_paid, meets, meets_day }
-import ./targets { Cents, Cohort, Count, Day, Targets }
+import ./roster { Roster, has_paid, meets, meets_day }
+import ./targets { Cohort, Count, Day, Targets, falls_on }
 
 pub fn invent_all(stated: Targets) -> List<Event> {
   proved require every cohort in stated.cohorts { is_consistent(cohort) }
@@ -54,7 +54,8 @@ fn invent(seed: Int, cohort: Cohort) -> List<List<Event>> {
   var lives = List<List<Event>>()
   for player in 0..cohort.installs {
     // The roster already has the right totals, so each history only has to follow its part of it.
-    invariant lives.size == player and every i, life in lives { follows(life, plan, cohort, i) }
+    invariant lives.size == player
+      and every i, life in lives { follows(life, plan.steps[i], plan.visits[i]) }
 
     id = ids.player(seed, cohort.date.day_number(), player)
     lives.push(invent_player(edit rng, id, plan, cohort, player))
@@ -103,8 +104,6 @@ spec fn ever_pays(life: [Event], cohort: Cohort) -> Bool {
   any day in cohort.days { spent_on(life, falls_on(cohort, day)) > 0 }
 }
 
-spec fn falls_on(cohort: Cohort, day: Day) -> Int { cohort.date.day_number() + day.age }
-
 fn invent_player(
   edit rng: Rng,
   id: u64,
@@ -113,111 +112,40 @@ fn invent_player(
   player: Count,
 ) -> List<Event> {
   proved require meets(plan, cohort) and player < cohort.installs
-  claim is_lifelike(result, cohort) and follows(result, plan, cohort, player)
+  claim is_lifelike(result, cohort) and follows(result, plan.steps[player], plan.visits[player])
   claim is_numbered(result, id)
 
-  history.invent(edit rng, id, steps_of(plan, cohort, player), visits_of(plan, cohort, player))
-}
-
-fn steps_of(plan: Roster, cohort: Cohort, player: Count) -> Size {
-  proved require meets(plan, cohort) and player < cohort.installs
-  claim result <= cohort.steps.size
-  claim every i, group in plan.reached { group[player] == (i < result) }
-
-  var steps = 0
-  for i in 0..cohort.steps.size {
-    if plan.reached[i][player] { steps += 1 }
-  }
-
-  steps
-}
-
-fn visits_of(plan: Roster, cohort: Cohort, player: Count) -> List<Visit> {
-  proved require meets(plan, cohort) and player < cohort.installs
-  claim result.size > 0 and result[0].day == cohort.date.day_number()
-  claim every i in 1..result.size { result[i - 1].day < result[i].day }
-  claim every visit in result {
-    any day in cohort.days { visit.day == falls_on(cohort, day) }
-  }
-
-  claim every i, day in cohort.days {
-    has_planned(result, falls_on(cohort, day), plan.days[i], player)
-  }
-
-  installed = cohort.date.day_number()
-  var visits = List<Visit>()
-  for i, day in cohort.days {
-    invariant if i == 0 {
-      visits.is_empty()
-    } else {
-      visits.size > 0 and visits[0].day == installed
-    }
-
-    invariant every j in 0..i { cohort.days[j].age <= cohort.days[i - 1].age }
-    invariant every visit in visits {
-      any j in 0..i { visit.day == installed + cohort.days[j].age }
-    }
-
-    invariant every j in 0..i {
-      has_planned(visits, installed + cohort.days[j].age, plan.days[j], player)
-    }
-
-    invariant every date: Int {
-      if i == 0 or date > installed + cohort.days[i - 1].age { planned_cents(visits, date) == 0 }
-    }
-
-    if plan.days[i].plays[player] {
-      visits.push(Visit { day: installed + day.age, cents: plan.days[i].cents[player] })
-    }
-  }
-
-  visits
-}
-
-spec fn has_planned(visits: [Visit], date: Int, planned: RosterDay, player: Int) -> Bool {
-  planned.plays.get(player) == (any visit in visits { visit.day == date })
-    and planned.cents.get(player) is some(cents)
-    and cents == planned_cents(visits, date)
+  history.invent(edit rng, id, plan.steps[player], plan.visits[player])
 }
 
 // The player does just what the roster says.
-spec fn follows(life: [Event], plan: Roster, cohort: Cohort, player: Int) -> Bool {
-  (every i, group in plan.reached { group.get(player) == steps_reached(life).has(i) })
-    and plan.days.size == cohort.days.size
-    and every i, day in cohort.days {
-      follows_day(life, falls_on(cohort, day), plan.days[i], player)
-    }
-}
-
-spec fn follows_day(life: [Event], date: Int, planned: RosterDay, player: Int) -> Bool {
-  planned.plays.get(player) == plays_on(life, date)
-    and planned.cents.get(player) is some(cents)
-    and cents == spent_on(life, date)
+spec fn follows(life: [Event], steps: Int, visits: [Visit]) -> Bool {
+  steps_reached(life) == range_list(0, steps) and every date: Int {
+    plays_on(life, date) == comes_on(visits, date)
+      and spent_on(life, date) == planned_cents(visits, date)
+  }
 }
 
 proof fn following_adds_up(lives: [List<Event>], plan: Roster, cohort: Cohort) {
   require meets(plan, cohort) and lives.size == cohort.installs
-  require every i, life in lives { follows(life, plan, cohort, i) }
+  require every i, life in lives { follows(life, plan.steps[i], plan.visits[i]) }
   claim adds_up(lives, cohort)
 
-  prove every i, day in cohort.days { day_adds_up(lives, falls_on(cohort, day), day) } by {
-    followed_day_adds_up(lives, falls_on(cohort, day), plan.days[i], day)
+  prove every day in cohort.days { day_adds_up(lives, falls_on(cohort, day), day) } by {
+    followed_day_adds_up(lives, plan.visits, falls_on(cohort, day), day)
   }
 
-  prove every i, life in lives { ever_pays(life, cohort) == has_paid(plan.days, i) }
-
-  payers_add_up(lives, plan.days, cohort)
+  prove every i, life in lives {
+    ever_pays(life, cohort) == has_paid(plan.visits[i], cohort, cohort.days)
+  }
 }
 
-proof fn followed_day_adds_up(lives: [List<Event>], date: Int, planned: RosterDay, day: Day) {
-  require meets_day(planned, day, lives.size)
-  require every i, life in lives { follows_day(life, date, planned, i) }
+proof fn followed_day_adds_up(lives: [List<Event>], visits: [List<Visit>], date: Int, day: Day) {
+  require lives.size == visits.size and meets_day(visits, date, day)
+  require every i, life in lives {
+    plays_on(life, date) == comes_on(visits[i], date)
+      and spent_on(life, date) == planned_cents(visits[i], date)
+  }
+
   claim day_adds_up(lives, date, day)
-}
-
-proof fn payers_add_up(lives: [List<Event>], days: [RosterDay], cohort: Cohort) {
-  require every i, life in lives { ever_pays(life, cohort) == has_paid(days, i) }
-  claim lives.count(life => ever_pays(life, cohort)) == ever_paid(days, lives.size)
-
-  if lives.size > 0 { payers_add_up(lives[..lives.size - 1], days, cohort) }
 }

@@ -1,105 +1,141 @@
 // Decides which of a cohort's players reach each step, play on each day and pay.
+part proofs/roster
+
 import random { Rng }
+import time { DayNumber }
 import ./contradictions { is_consistent, is_consistent_day }
 import ./groups { choose, everyone_but, headcount, is_within, join }
+import ./history { Visit, comes_on, planned_cents }
 import ./shares
-import ./targets { Cents, Cohort, Count, Day }
+import ./targets { Cents, Cohort, Count, Day, falls_on }
 
-// This has a group for each of the cohort's steps, and an entry for each of its days.
-pub data Roster { reached: List<List<Bool>>, days: List<RosterDay> }
+// For each player, this has how many steps they reach, and the days on which they play.
+pub data Roster { steps: List<Size>, visits: List<List<Visit>> }
 
-// Both lists have an item for each player.
-pub data RosterDay { plays: List<Bool>, cents: List<Cents> }
+// Both lists have an item for each player, so only one day's are held at a time.
+data Attendance { plays: List<Bool>, cents: List<Cents> }
 
 // What it means for a roster to add up to the targets.
 pub spec fn meets(roster: Roster, cohort: Cohort) -> Bool {
-  meets_steps(roster.reached, cohort) and meets_days(roster.days, cohort)
+  meets_steps(roster.steps, cohort) and meets_days(roster.visits, cohort)
 }
 
-spec fn meets_steps(reached: [List<Bool>], cohort: Cohort) -> Bool {
-  reached.size == cohort.steps.size and every i, group in reached {
-    group.size == cohort.installs
-      and headcount(group) == cohort.steps[i].players
-      and (i == 0 or is_within(group, reached[i - 1]))
-  }
+spec fn meets_steps(steps: [Size], cohort: Cohort) -> Bool {
+  steps.size == cohort.installs
+    and (every reached in steps { reached <= cohort.steps.size })
+    and every i, step in cohort.steps { steps.count(reached => reached > i) == step.players }
 }
 
-spec fn meets_days(days: [RosterDay], cohort: Cohort) -> Bool {
-  days.size == cohort.days.size
-    and (every i, day in days { meets_day(day, cohort.days[i], cohort.installs) })
-    and if cohort.payers is some(payers) { ever_paid(days, cohort.installs) == payers }
-}
-
-pub spec fn meets_day(day: RosterDay, target: Day, installs: Int) -> Bool {
-  day.plays.size == installs
-    and day.cents.size == installs
-    and headcount(day.plays) == target.players
-    and day.cents.count(cents => cents > 0) == target.payers
-    and day.cents.sum() == target.cents
-    and every player in 0..installs {
-      if target.age == 0 or day.cents[player] > 0 { day.plays[player] }
+spec fn meets_days(visits: [List<Visit>], cohort: Cohort) -> Bool {
+  are_drawn(visits, cohort, cohort.days)
+    and if cohort.payers is some(payers) {
+      visits.count(own => has_paid(own, cohort, cohort.days)) == payers
     }
 }
 
-pub spec fn has_paid(days: [RosterDay], player: Int) -> Bool {
-  any day in days { 0 <= player < day.cents.size and day.cents[player] > 0 }
+spec fn are_drawn(visits: [List<Visit>], cohort: Cohort, days: [Day]) -> Bool {
+  visits.size == cohort.installs
+    and (every own in visits { keeps_to(own, cohort, days) })
+    and every day in days { meets_day(visits, falls_on(cohort, day), day) }
 }
 
-pub spec fn ever_paid(days: [RosterDay], installs: Int) -> Int {
-  range_list(0, installs).count(player => has_paid(days, player))
+// A player's visits begin on the install date, are in order, and fall only on these days.
+spec fn keeps_to(own: [Visit], cohort: Cohort, days: [Day]) -> Bool {
+  (days.size == 0 or (own.size > 0 and own[0].day == cohort.date.day_number()))
+    and (every i in 1..own.size { own[i - 1].day < own[i].day })
+    and every visit in own {
+      any day in days { visit.day == falls_on(cohort, day) }
+    }
+}
+
+pub spec fn meets_day(visits: [List<Visit>], date: Int, target: Day) -> Bool {
+  visits.count(own => comes_on(own, date)) == target.players
+    and visits.count(own => planned_cents(own, date) > 0) == target.payers
+    and visits.sum(own => planned_cents(own, date)) == target.cents
+}
+
+pub spec fn has_paid(own: [Visit], cohort: Cohort, days: [Day]) -> Bool {
+  any day in days { planned_cents(own, falls_on(cohort, day)) > 0 }
 }
 
 pub fn draw(edit rng: Rng, cohort: Cohort) -> Roster {
   proved require is_consistent(cohort)
   claim meets(result, cohort)
 
-  reached = draw_steps(edit rng, cohort)
-  Roster { reached, days: draw_days(edit rng, cohort) }
+  steps = draw_steps(edit rng, cohort)
+  Roster { steps, visits: draw_days(edit rng, cohort) }
 }
 
-fn draw_steps(edit rng: Rng, cohort: Cohort) -> List<List<Bool>> {
+fn draw_steps(edit rng: Rng, cohort: Cohort) -> List<Size> {
   proved require is_consistent(cohort)
   claim meets_steps(result, cohort)
 
-  var reached = List<List<Bool>>(), still_in = List.filled(cohort.installs, true)
+  var steps: List<Size> = List.filled(cohort.installs, 0)
+  var still_in = List.filled(cohort.installs, true)
   for i, step in cohort.steps {
-    invariant reached.size == i and still_in.size == cohort.installs
-    invariant if i == 0 {
-      headcount(still_in) == cohort.installs
-    } else {
-      still_in == reached[i - 1]
+    invariant steps.size == cohort.installs and still_in.size == cohort.installs
+    invariant every player, reached in steps { reached <= i and still_in[player] == (reached == i) }
+    invariant headcount(still_in)
+      == if i == 0 { cohort.installs } else { cohort.steps[i - 1].players }
+    invariant every j in 0..i {
+      steps.count(reached => reached > j) == cohort.steps[j].players
     }
 
     still_in = choose(edit rng, still_in, step.players)
-    reached.push(still_in)
+    advance(edit steps, still_in)
   }
 
-  reached
+  steps
 }
 
-fn draw_days(edit rng: Rng, cohort: Cohort) -> List<RosterDay> {
+fn advance(edit steps: [Size], group: [Bool]) {
+  proved require group.size == steps.size
+  claim every player, reached in steps { reached == (old steps)[player] + Int(group[player]) }
+
+  for player, is_in in group {
+    if is_in { steps[player] += 1 }
+  }
+}
+
+fn draw_days(edit rng: Rng, cohort: Cohort) -> List<List<Visit>> {
   proved require is_consistent(cohort)
   claim meets_days(result, cohort)
 
   goal = payer_goal(cohort)
-  var days = List<RosterDay>(), paid = List.filled(cohort.installs, false)
+  var visits = List.filled(cohort.installs, List<Visit>())
+  var paid = List.filled(cohort.installs, false)
   var places_left = cohort.days.sum(day => day.payers)
   for i, day in cohort.days {
-    invariant days.size == i and paid.size == cohort.installs
-    invariant every j, drawn in days { meets_day(drawn, cohort.days[j], cohort.installs) }
-    invariant every player in 0..paid.size { paid[player] == has_paid(days, player) }
+    invariant are_drawn(visits, cohort, cohort.days[..i]) and paid.size == cohort.installs
+    invariant every player, own in visits {
+      paid[player] == has_paid(own, cohort, cohort.days[..i])
+    }
+
     invariant places_left == cohort.days[i..].sum(later => later.payers)
     invariant 0 <= goal - headcount(paid) <= places_left
 
     first_time = first_time_payers(day.payers, headcount(paid), goal, places_left)
     newcomers = choose(edit rng, everyone_but(paid), first_time)
     regulars = choose(edit rng, paid, day.payers - first_time)
-    days.push(draw_day(edit rng, day, join(newcomers, regulars)))
+    today = draw_day(edit rng, day, join(newcomers, regulars))
+    spec before = visits
+    add_visits(edit visits, cohort.date.day_number() + day.age, today)
+    proof one_more_day(before, visits, today, cohort, i)
     paid = join(paid, newcomers)
     places_left -= day.payers
   }
 
-  days
+  visits
+}
+
+fn add_visits(edit visits: [List<Visit>], day: DayNumber, today: Attendance) {
+  proved require today.plays.size == visits.size and today.cents.size == visits.size
+
+  for player, plays in today.plays {
+    if plays {
+      visits[player].push(Visit { day, cents: today.cents[player] })
+    }
+  }
 }
 
 // Returns how many different players are to pay. If that isn't stated, it's halfway between the
@@ -129,14 +165,25 @@ fn first_time_payers(today: Count, paid_before: Count, goal: Count, places_left:
   max(fair_share, today - paid_before)
 }
 
-fn draw_day(edit rng: Rng, day: Day, payers: [Bool]) -> RosterDay {
+spec fn attends(today: Attendance, target: Day, installs: Int) -> Bool {
+  today.plays.size == installs
+    and today.cents.size == installs
+    and headcount(today.plays) == target.players
+    and today.cents.count(cents => cents > 0) == target.payers
+    and today.cents.sum() == target.cents
+    and every player in 0..installs {
+      if target.age == 0 or today.cents[player] > 0 { today.plays[player] }
+    }
+}
+
+fn draw_day(edit rng: Rng, day: Day, payers: [Bool]) -> Attendance {
   proved require is_consistent_day(day, payers.size)
   proved require headcount(payers) == day.payers
-  claim meets_day(result, day, payers.size)
+  claim attends(result, day, payers.size)
   claim every player in 0..payers.size { (result.cents[player] > 0) == payers[player] }
 
   others = choose(edit rng, everyone_but(payers), day.players - day.payers)
-  RosterDay { plays: join(payers, others), cents: shares.deal(edit rng, day.cents, payers) }
+  Attendance { plays: join(payers, others), cents: shares.deal(edit rng, day.cents, payers) }
 }
 
 // Targets are never wrongly refused: if any players at all add up to them, they're consistent.
@@ -144,36 +191,9 @@ pub proof fn what_can_be_met_is_consistent(roster: Roster, cohort: Cohort) {
   require meets(roster, cohort)
   claim is_consistent(cohort)
 
-  prove every i, day in cohort.days { is_consistent_day(day, cohort.installs) } by {
-    met_day_is_consistent(roster.days[i], day, cohort.installs)
+  prove every day in cohort.days { is_consistent_day(day, cohort.installs) } by {
+    met_day_is_consistent(roster.visits, cohort, day)
   }
 
-  prove every i, day in cohort.days { day.payers <= ever_paid(roster.days, cohort.installs) } by {
-    daily_payers_have_paid(roster.days, i, cohort.installs)
-  }
-
-  payers_within_daily_sum(roster.days, cohort.days, cohort.installs)
-}
-
-proof fn met_day_is_consistent(day: RosterDay, target: Day, installs: Int) {
-  require meets_day(day, target, installs)
-  claim is_consistent_day(target, installs)
-}
-
-proof fn daily_payers_have_paid(days: [RosterDay], i: Int, players: Int) {
-  require 0 <= i < days.size and 0 <= players <= days[i].cents.size
-  claim days[i].cents[..players].count(cents => cents > 0) <= ever_paid(days, players)
-
-  if players > 0 { daily_payers_have_paid(days, i, players - 1) }
-}
-
-proof fn payers_within_daily_sum(days: [RosterDay], stated: [Day], installs: Int) {
-  require installs >= 0 and days.size == stated.size
-  require every i, day in days { meets_day(day, stated[i], installs) }
-  claim ever_paid(days, installs) <= stated.sum(day => day.payers)
-
-  if days.size > 0 {
-    last = days.size - 1
-    payers_within_daily_sum(days[..last], stated[..last], installs)
-  }
+  payers_within_daily_sum(roster.visits, cohort, cohort.days)
 }

@@ -10,16 +10,19 @@ test "a roster adds up to the figures of any population" (
   var rng = random.new(seed)
   roster = draw(edit rng, cohort)
 
-  expect roster.reached.map(group => headcount(group))
-    == cohort.steps.map(step => Int(step.players))
-  for i, day in roster.days {
-    payers = day.cents.count(cents => cents > 0)
-    expect Day { age: i, players: headcount(day.plays), payers, cents: day.cents.sum() }
-      == cohort.days[i]
+  for i, step in cohort.steps {
+    expect roster.steps.count(reached => reached > i) == step.players
   }
 
-  paid = List.filled_by(people.size, player => roster.days.any(day => day.cents[player] > 0))
-  if states_payers { expect cohort.payers == headcount(paid) }
+  for age, day in cohort.days {
+    date = cohort.date.day_number() + age
+    today = roster.visits.filter_map(own => own.first_where(visit => visit.day == date)?.cents)
+    payers = today.count(cents => cents > 0)
+    expect Day { age, players: today.size, payers, cents: today.sum() } == day
+  }
+
+  payers = roster.visits.count(own => own.any(visit => visit.cents > 0))
+  if states_payers { expect cohort.payers == payers }
 }
 
 test "first-time payers are spread over the days" {

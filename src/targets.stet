@@ -27,6 +27,8 @@ pub data Step { name: Text, players: Count }
 // What a cohort does `age` days after its install date.
 pub data Day { age: Size, players: Count, payers: Count = 0, cents: Cents = 0 }
 
+pub spec fn falls_on(cohort: Cohort, day: Day) -> Int { cohort.date.day_number() + day.age }
+
 pub fn Targets.players(self) -> Int { @cohorts.sum(cohort => cohort.installs) }
 
 pub fn Targets.cents(self) -> Int { @cohorts.sum(cohort => cohort.days.sum(day => day.cents)) }
