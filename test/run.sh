@@ -41,3 +41,16 @@ diff -r first second
 echo '{"cohorts": {}, "duplicates": 1}' > contradictory.json
 expect_exit 1 "$PROGRAM" generate contradictory.json --out third
 test ! -e third
+
+# A link to an empty folder, as on a bigger disk, is an empty folder.
+mkdir elsewhere
+ln -s elsewhere link
+expect_exit 0 "$PROGRAM" generate first/targets.json --out link
+diff -r first elsewhere
+
+# Replacing the current folder would leave this shell in one that's gone.
+mkdir current
+for name in . "$PWD/current"; do
+  expect_exit 3 sh -c 'cd current && "$PROGRAM" generate ../targets.json --out "$0"' "$name"
+  expect_text err "can't be the current folder"
+done
