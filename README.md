@@ -8,11 +8,13 @@ should show. Load the events, and compare your dashboard with the tables.
     tmp/invent-players check examples/launch.json
     tmp/invent-players generate examples/launch.json --out tmp/launch
 
-The output folder has to be new or empty, and its parent has to exist. The exit code is 1 for
-contradictory targets, 2 for a command or a file that can't be understood, and 3 if the output can't
-be written. Events are held in memory: 900,000 players with 19 million events took 16 seconds and
-2.4 GB, and filled 4.2 GB of disk. Each stated day also takes about 20 ms for a million installs,
-however few of them return.
+The output folder has to be new or empty, and its parent has to exist. It can be a link, but it can't
+be the current folder. The exit code is 1 for contradictory targets, 2 for a command or a file that
+can't be understood, and 3 if the output can't be written.
+
+Events are held in memory: 900,000 players with 19 million events took 16 seconds and 2.4 GB, and
+filled 4.2 GB of disk. Each stated day also takes about 20 ms for a million installs, however few of
+them return.
 
 ## Targets
 

@@ -1,4 +1,5 @@
 // These tests run the real main on a simulated machine.
+import file_details
 import server/scenarios {
   CommandResult, check_all_or_nothing, check_concurrent, read_file, run_command, write_file,
 }
@@ -69,6 +70,15 @@ test "generate leaves a folder that has files in it alone" with scenarios {
     }
 
     expect read_file("o/mine") == "precious" and read_file("o/targets.json") is none
+  })
+}
+
+test "generate doesn't need to see the current folder" with scenarios {
+  with_targets(small, () => {
+    write_file("/tmp/targets.json", small)
+    scenarios.main_host().run_function(() => io.make_folders("/tmp/o"))
+    scenarios.main_host().run_function(() => file_details.chmod(".", 0o000))
+    expect run_command("generate /tmp/targets.json --out /tmp/o").exit_code == 0
   })
 }
 

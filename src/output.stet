@@ -1,5 +1,8 @@
 // Writes the output folder, which appears whole or not at all, and never replaces any file.
+import error
+import file_details
 import file_trees
+import io
 import system
 import ./dataset { Dataset }
 import ./event_lines
@@ -11,6 +14,7 @@ import ./targets { Targets }
 pub fn save(folder: Path, source: Str, stated: Targets, made: Dataset) {
   proved require dataset.is_right(made, stated)
 
+  target = destination(folder) catch io.Error(e) { fail error.other("{e}") }
   expected_tables = tables.all(stated, made.counted)
   options = system.TreeOptions {
     max_total_bytes: Size.largest(),
@@ -19,7 +23,7 @@ pub fn save(folder: Path, source: Str, stated: Targets, made: Dataset) {
     allow_empty_target: true,
   }
 
-  file_trees.save_tree_with(folder, options, tree => {
+  file_trees.save_tree_with(target, options, tree => {
     tree.add_file("targets.json", fill: add => add(source))
     for expected in expected_tables {
       tree.add_file("expected/{expected.name}.csv", fill: add => add(expected.text))
@@ -32,4 +36,16 @@ pub fn save(folder: Path, source: Str, stated: Targets, made: Dataset) {
       })
     }
   })
+}
+
+// The finished folder takes an empty one's place. So a link has to be followed first, and the
+// current folder won't do, as whoever is working there would be left in the one that's gone.
+fn destination(folder: Path) -> Path {
+  // Someone who may not look at the current folder can still write elsewhere.
+  is_current = io.is_same_file(folder, ".") catch io.Error { reason: :denied, .. } { false }
+  if is_current {
+    fail error.other("it can't be the current folder, so name a new one inside it")
+  }
+
+  file_details.resolve_link(folder)
 }
