@@ -90,7 +90,7 @@ Proved, for every run that finishes:
   exactly each cohort's stated installs, players at each step, players, payers and cents on each
   day, and different payers. There are no other players, and nobody plays on any other day.
 - **Order.** Each player installs once, before doing anything else, and reaches the steps in order,
-  with none skipped or repeated. No two of a player's events happen at the same time.
+  with none skipped or repeated. No two of a player's events happen in the same millisecond.
 - **Ids.** No two players share an id, even across cohorts, and no two events do. Ids that differ
   still do as text.
 - **Noise.** There are exactly the stated numbers of duplicates and of late uploads, and each late

@@ -10,14 +10,14 @@ import ./targets { Cents }
 pub data Visit { day: DayNumber, cents: Cents }
 
 pub spec fn is_in_time_order(history: [Event]) -> Bool {
-  every i in 1..history.size { history[i - 1].at < history[i].at }
+  every i in 1..history.size { history[i - 1].at.ms() < history[i].at.ms() }
 }
 
 // Each player's events are together, and in order of time.
 pub spec fn is_player_by_player(played: [Event]) -> Bool {
   runs.is_grouped(played, event => event.player) and every j in 0..played.size {
     every i in 0..j {
-      if played[i].player == played[j].player { played[i].at < played[j].at }
+      if played[i].player == played[j].player { played[i].at.ms() < played[j].at.ms() }
     }
   }
 }

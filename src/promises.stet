@@ -5,8 +5,9 @@ part proofs/promises
 import ./dashboard {
   Figure, Question, answer, have_same_id, installed_on, is_repeat, without_duplicates,
 }
-import ./deliveries { Delivery, is_delivery_of, late_uploads }
+import ./deliveries { Delivery, arrive_in_batches, is_delivery_of, late_uploads }
 import ./events { Event, day_of }
+import ./history { is_player_by_player }
 import ./targets { Cohort, Noise, Targets }
 
 pub spec fn are_kept(lines: [Delivery], stated: Targets) -> Bool {
@@ -14,7 +15,9 @@ pub spec fn are_kept(lines: [Delivery], stated: Targets) -> Bool {
   meets_targets(played, stated)
     and are_possible(played)
     and have_own_ids(played)
+    and have_own_times(played)
     and has_noise(lines, stated.noise)
+    and arrive_in_batches(lines.filter(line => line.label is not :duplicate))
 }
 
 pub spec fn meets_targets(played: [Event], stated: Targets) -> Bool {
@@ -57,6 +60,11 @@ pub spec fn shown_at(played: [Event], cohort: Cohort, age: Int, figure: Figure) 
 // No two events have the same `event_id`.
 pub spec fn have_own_ids(played: [Event]) -> Bool {
   played.all_distinct(event => (event.player, event.number))
+}
+
+// No two of a player's events happen in the same millisecond, which is all that the files show.
+spec fn have_own_times(played: [Event]) -> Bool {
+  played.all_distinct(event => (event.player, event.at.ms()))
 }
 
 // Nobody plays before installing, or reaches a step before the one preceding it, or does either

@@ -185,7 +185,7 @@ proof fn one_history(life: [Event], id: u64, cohort: Cohort) {
   claim are_histories(life)
 
   prove every j in 0..life.size {
-    every i in 0..j { life[i].at < life[j].at }
+    every i in 0..j { life[i].at.ms() < life[j].at.ms() }
   }
 
   prove every j in 0..life.size {

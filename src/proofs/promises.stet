@@ -8,6 +8,7 @@ pub proof fn delivering_keeps_them(
   stated: Targets,
 ) {
   require meets_targets(played, stated) and are_possible(played) and have_own_ids(played)
+  require is_player_by_player(played)
   require is_delivery_of(delivered, played, stated.noise) and is_permutation(sorted, delivered)
   claim are_kept(sorted, stated) and is_permutation(without_duplicates(sorted), played)
 
@@ -17,6 +18,8 @@ pub proof fn delivering_keeps_them(
   removal_ignores_order(sorted, delivered)
   targets_ignore_order(without_duplicates(sorted), played, stated)
   rules_ignore_order(without_duplicates(sorted), played)
+  times_differ(without_duplicates(sorted), played)
+  batches_ignore_order(sorted, delivered, played, stated.noise)
 }
 
 pub proof fn repeats_are_the_copies(delivered: [Delivery], played: [Event], noise: Noise) {
@@ -63,4 +66,25 @@ proof fn targets_ignore_order(a: [Event], b: [Event], stated: Targets) {
 proof fn rules_ignore_order(a: [Event], b: [Event]) {
   require is_permutation(a, b) and are_possible(b) and have_own_ids(b)
   claim are_possible(a) and have_own_ids(a)
+}
+
+proof fn times_differ(shuffled: [Event], played: [Event]) {
+  require is_permutation(shuffled, played) and is_player_by_player(played)
+  claim have_own_times(shuffled)
+
+  prove have_own_times(played)
+}
+
+proof fn batches_ignore_order(
+  sorted: [Delivery],
+  delivered: [Delivery],
+  played: [Event],
+  noise: Noise,
+) {
+  require is_delivery_of(delivered, played, noise) and is_permutation(sorted, delivered)
+  claim arrive_in_batches(sorted.filter(line => line.label is not :duplicate))
+
+  prove every line in sorted {
+    line.label is :duplicate or delivered[..played.size].has(line)
+  }
 }
