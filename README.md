@@ -109,10 +109,13 @@ but the seed. That cohorts and days are in order, with none repeated, is checked
 
 Only tested:
 - Reading the targets, the wording and the names in each message, and the exit codes.
-- That targets which pass the check do finish, without a panic. Running out of memory isn't tested.
+- That targets which pass the check do finish, without a panic, and that memory goes by the number
+  of events. Running out of it isn't tested.
 - Writing the events as JSON, and dividing them into a file for each date.
 - Laying the figures out as tables: the column names, the rows, the percentages, and the sums in
   `daily.csv`, `daily_as_of.csv`, `cumulative_cents`, a cohort's `cents` and a file's `lines`.
+- How many different players pay if `payers` is left out, which kinds of event get the first noise,
+  and that an event that's on time arrives within two seconds.
 - That sessions are well formed, and that a cohort's players do the same whatever the noise and the
   other cohorts are.
 - That a seed gives the same files again, and that the folder appears whole or not at all and

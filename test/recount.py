@@ -9,7 +9,7 @@ import os
 import random
 import subprocess
 from collections import defaultdict
-from datetime import date, timedelta
+from datetime import date, datetime, timedelta
 from pathlib import Path
 
 # Each table's columns, in the order in which this script works out their figures.
@@ -23,6 +23,9 @@ COLUMNS = {
     "cohorts": ["install_date", "installs", "payers", "percent_paying", "cents"],
     "files": ["date", "lines", "on_time", "late", "duplicate", "late_uploads"],
 }
+
+# The kinds of event, in the order in which they get their first duplicates.
+KINDS = ["purchase", "install", "tutorial_step", "session_start", "session_end"]
 
 
 def day(timestamp):
@@ -86,6 +89,19 @@ def without_duplicates(lines, targets):
     return sorted(first.values(), key=lambda event: event["occurred_at"])
 
 
+def check_noise(lines):
+    """Checks that what's on time is prompt, and that even a little noise has every kind of event."""
+    labeled = grouped(lines, lambda line: line["label"])
+    for line in labeled["on_time"]:
+        happened, arrived = (datetime.fromisoformat(line[key][:-1]) for key in ["occurred_at", "received_at"])
+        assert arrived - happened <= timedelta(seconds=2)
+
+    kinds = [kind for kind in KINDS if only(kind, lines)]
+    assert all(only(kind, labeled["duplicate"]) for kind in kinds[: len(labeled["duplicate"])])
+    featured = [kind for kind in kinds if kind in ["purchase", "install"]]
+    assert all(only(kind, labeled["late"]) for kind in featured[: late_uploads(lines)])
+
+
 def check_histories(events, step_names):
     for life in grouped(events, lambda event: event["player_id"]).values():
         assert only("install", life) == life[:1]
@@ -96,6 +112,9 @@ def check_histories(events, step_names):
             assert only("session_start", session) == session[:1]
             assert only("session_end", session) == session[-1:]
             assert on(day(session[0]["occurred_at"]), session) == session
+            assert len(only("purchase", session)) <= 1
+        for today in grouped(life, lambda event: day(event["occurred_at"])).values():
+            assert 1 <= len(only("session_start", today)) <= 3
 
 
 def add_cohort_rows(tables, installed, stated, step_names, events):
@@ -125,7 +144,8 @@ def add_cohort_rows(tables, installed, stated, step_names, events):
         previous = reached
 
     payers, _, cents = spending(own)
-    assert payers == stated.get("payers", payers)
+    daily = [0, *(spent["payers"] for spent in stated["spending"].values())]
+    assert payers == stated.get("payers", (max(daily) + min(sum(daily), installs)) // 2)
     tables["cohorts"].append([installed, installs, payers, percent(payers, installs), cents])
 
 
@@ -160,6 +180,7 @@ def check(name, targets):
     assert lines == sorted(lines, key=lambda line: line["received_at"])
 
     events = without_duplicates(lines, targets)
+    check_noise(lines)
     check_histories(events, targets["tutorial_steps"])
     assert set(os.listdir(f"{name}/expected")) == {f"{table}.csv" for table in COLUMNS}
     tables = {table: [] for table in COLUMNS}
@@ -208,6 +229,11 @@ def random_targets(seed):
     }
 
 
-check("launch", json.loads((Path(__file__).parent / "../examples/launch.json").read_text()))
+LAUNCH = json.loads((Path(__file__).parent / "../examples/launch.json").read_text())
+check("launch", LAUNCH)
 for case in range(100):
     check(f"case{case}", random_targets(case))
+
+# With this little noise, chance alone would leave some kind of event out.
+for seed in range(10):
+    check(f"quiet{seed}", {**LAUNCH, "seed": seed, "duplicates": 5, "late_uploads": 2})
