@@ -11,6 +11,12 @@
   later date. So there are more late events than late uploads.
 - **May figures be percentages?** No. A percentage would have to be rounded to whole players, which
   is a quiet adjustment.
+- **Should targets that are too big for the machine be refused?** The spec has no limit, so they
+  aren't. With a few zeros too many, `check` passes, and `generate` takes all the memory until it's
+  killed, with no message. The alternatives are a limit on events, or not holding them in memory.
+- **Should an empty output folder be filled where it is?** It's replaced, so that the output appears
+  whole or not at all. It loses its group, its access list and any permission that the umask removes,
+  and it can't be the current folder. Filling it would keep those, but a crash could leave a part.
 
 ## Rules that must always hold
 1. Once I remove the duplicates, recounting the events gives exactly the players and cents that I
@@ -46,4 +52,6 @@
 - Changing the noise or another cohort doesn't change what a cohort's players do.
 - A date on which nothing arrives has no event file. `daily.csv` has a row for every date from the
   first that's stated to the last.
+- A run that's interrupted as it writes leaves the hidden folder `.partial-tree-of-NAME` beside the
+  output. The next run to that output removes it.
 - A percentage has two places and rounds halves up. A percentage of nobody is blank.

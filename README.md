@@ -14,7 +14,7 @@ can't be understood, and 3 if the output can't be written.
 
 Events are held in memory: 900,000 players with 19 million events took 16 seconds and 2.4 GB, and
 filled 4.2 GB of disk. Each stated day also takes about 20 ms for a million installs, however few of
-them return.
+them return. Neither command checks that there's enough memory.
 
 ## Targets
 
@@ -102,7 +102,8 @@ Proved, for every run that finishes:
 - **Contradictions.** Each one that the targets have is found, once, and gets a message. None is
   found unless its figures do disagree, and nothing is written if there is one. A cohort's figures
   are only called contradictory if no choice of who reaches each step, plays and pays could meet
-  them. The two limits on noise are taken as NOTES.md gives them.
+  them. A figure is compared only with its nearest limit, such as the step before it, so mending one
+  contradiction can reveal another. The two limits on noise are taken as NOTES.md gives them.
 
 The compiler checks that reading the targets and inventing the events use no clock, and no chance
 but the seed. That cohorts and days are in order, with none repeated, is checked on every run.
