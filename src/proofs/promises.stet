@@ -71,8 +71,6 @@ proof fn rules_ignore_order(a: [Event], b: [Event]) {
 proof fn times_differ(shuffled: [Event], played: [Event]) {
   require is_permutation(shuffled, played) and is_player_by_player(played)
   claim have_own_times(shuffled)
-
-  prove have_own_times(played)
 }
 
 proof fn batches_ignore_order(
@@ -83,8 +81,4 @@ proof fn batches_ignore_order(
 ) {
   require is_delivery_of(delivered, played, noise) and is_permutation(sorted, delivered)
   claim arrive_in_batches(sorted.filter(line => line.label is not :duplicate))
-
-  prove every line in sorted {
-    line.label is :duplicate or delivered[..played.size].has(line)
-  }
 }

@@ -48,9 +48,7 @@ proof fn one_more_visit(
   claim has_paid(after, cohort, cohort.days[..i + 1])
     == (has_paid(before, cohort, cohort.days[..i]) or today.cents[player] > 0)
 
-  prove every day in cohort.days[..i] { falls_on(cohort, day) < date }
   prove every visit in before { visit.day < date }
-  prove planned_cents(before, date) == 0
 }
 
 proof fn one_more_day(
@@ -85,7 +83,6 @@ proof fn one_more_day(
 
   prove meets_day(after, date, cohort.days[i])
   prove every day in cohort.days[..i] { meets_day(after, falls_on(cohort, day), day) } by {
-    prove falls_on(cohort, day) < date
     other_day_is_kept(before, after, today, date, falls_on(cohort, day), day)
   }
 }
