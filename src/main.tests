@@ -10,6 +10,8 @@ const small = `{"cohorts": {"2027-01-04": {"installs": 3, "returning": {"D1": 2}
 const contradictory = `{"cohorts": {"2027-01-05": {"installs": 3, "payers": 1},`
   + `"2027-01-04": {"installs": 3, "returning": {"D1": 4}}}}`
 
+const huge = `{"cohorts":{"2027-01-04":{"installs":4294967295}}}`
+
 // Runs a test's commands on a machine whose file targets.json holds `source`.
 fn with_targets(source: Str, scene: fn()) {
   scenarios.run(main, autostart: false, files: [("targets.json", source)], scene)
@@ -39,6 +41,14 @@ test "check names every contradiction, and exits with 1" with scenarios {
         + "cohorts.2027-01-05: payers (1) is more than all the payers under spending (0)\n"
         + "invent-players: the targets have 2 contradictions\n",
     }
+  })
+}
+
+test "check refuses a few zeros too many, and exits with 4" with scenarios {
+  with_targets(huge, () => {
+    refused = run_command("check targets.json")
+    expect refused.exit_code == 4 and refused.stdout == ""
+    expect refused.stderr.contains("12,884,901,885")
   })
 }
 
