@@ -6,6 +6,7 @@ import system
 import ./contradictions
 import ./dataset
 import ./output
+import ./sizes
 import ./targets { Targets }
 import ./targets_file
 
@@ -27,6 +28,9 @@ claim before output.save(_, source, stated, _) {
   (any targets_file.parse(text) returned parsed { text == source and parsed == stated })
     and contradictions.refuse_any(stated) returned _
 }
+
+// Whichever command invents events, the targets are within the limit.
+claim before dataset.invent(stated) { sizes.size_of(stated) <= sizes.default_limit }
 
 claim never uses files except [files.read, output.save]
 
