@@ -11,9 +11,6 @@
   later date. So there are more late events than late uploads.
 - **May figures be percentages?** No. A percentage would have to be rounded to whole players, which
   is a quiet adjustment.
-- **Should targets that are too big for the machine be refused?** The spec has no limit, so they
-  aren't. With a few zeros too many, `check` passes, and `generate` takes all the memory until it's
-  killed, with no message. The alternatives are a limit on events, or not holding them in memory.
 - **Should an empty output folder be filled where it is?** It's replaced, so that the output appears
   whole or not at all. It loses its group, its access list and any permission that the umask removes,
   and it can't be the current folder. Filling it would keep those, but a crash could leave a part.
@@ -29,6 +26,8 @@
    changes what a player did.
 6. The same targets and seed give me the same files.
 7. I get the whole output folder or none of it, and none of my files is overwritten.
+8. Targets over the size limit are refused before any event is invented, and no others are refused
+   for their size.
 
 ## Other rules that a user would notice
 - Retention may rise from one day to the next, since a player can skip days.
@@ -39,6 +38,9 @@
 - A misspelled or repeated name in the targets is refused. Only the first such mistake is reported.
 - A count is at most 4,294,967,295, all the cents together fit in a signed 64-bit number, a tutorial
   has at most 86 million steps, and nothing can arrive after the year 9999.
+- If several parts of targets that are too big add the same, the earliest cohort is named, and the
+  duplicates only if they add more than any cohort.
+- `--max-size` is written in digits alone, as many as you like.
 - A player has one to three sessions on a day of play, with at most one purchase in each. No session
   crosses midnight: one that would is hurried to end by 23:59:59.999.
 - An install carries the id of the first session, which starts just after it.

@@ -10,11 +10,7 @@ should show. Load the events, and compare your dashboard with the tables.
 
 The output folder has to be new or empty, and its parent has to exist. It can be a link, but it can't
 be the current folder. The exit code is 1 for contradictory targets, 2 for a command or a file that
-can't be understood, and 3 if the output can't be written.
-
-Events are held in memory: 900,000 players with 19 million events took 16 seconds and 2.4 GB, and
-filled 4.2 GB of disk. Each stated day also takes about 20 ms for a million installs, however few of
-them return. Neither command checks that there's enough memory.
+can't be understood, 3 if the output can't be written, and 4 for targets that are too big.
 
 ## Targets
 
@@ -54,6 +50,29 @@ Targets are never adjusted. Every contradiction is named, and nothing is written
 
     cohorts.2027-01-04: tutorial.finish (960) is more than the step before it, tutorial.move (950)
     invent-players: the targets have 1 contradiction
+
+## Size
+
+The size of the targets is the fewest lines of events that could meet them:
+- one for each install;
+- two for each player on each day of play, counting D0 once, stated or not;
+- one for each player at each tutorial step;
+- one for each payer on each day;
+- one for each duplicate. Late uploads add nothing.
+
+Both commands refuse a size over 20,000,000, and name the cohort or the duplicates that add most.
+`--max-size N` sets another limit, and never changes the files. Targets that are malformed or
+contradictory are reported as such, whatever their size.
+
+A run writes between one and three times its size in lines, and usually about one and a half. The
+events are held in memory, and no command asks how much the machine has. For a month's launch:
+
+| Size | Memory | Disk | Time |
+|-|-|-|-|
+| 7.2 million | 1.3 GB | 2.3 GB | 10 s |
+| 20 million | 3.8 GB | 6.8 GB | 30 s |
+
+Each stated day also takes about 20 ms for a million installs, however few of them return.
 
 ## Output
 
@@ -104,12 +123,15 @@ Proved, for every run that finishes:
   are only called contradictory if no choice of who reaches each step, plays and pays could meet
   them. A figure is compared only with its nearest limit, such as the step before it, so mending one
   contradiction can reveal another. The two limits on noise are taken as NOTES.md gives them.
+- **Size.** No event is invented for targets over the limit. Targets are only refused for their size
+  if they're over the limit and aren't contradictory.
 
 The compiler checks that reading the targets and inventing the events use no clock, and no chance
 but the seed. That cohorts and days are in order, with none repeated, is checked on every run.
 
 Only tested:
-- Reading the targets, the wording and the names in each message, and the exit codes.
+- Reading the targets and `--max-size`, the wording and the names in each message, and the exit
+  codes. That `check` refuses what `generate` does.
 - That targets which pass the check do finish, without a panic, and that memory goes by the number
   of events. Running out of it isn't tested.
 - Writing the events as JSON, and dividing them into a file for each date.

@@ -6,11 +6,16 @@ import system
 import ./contradictions
 import ./dataset
 import ./output
-import ./sizes
+import ./sizes { Limit }
 import ./targets { Targets }
 import ./targets_file
 
 // Invents players whose game events add up to stated retention, funnel and spending figures.
+data Options {
+  max_size: Limit = sizes.default_limit,  // refuse targets that need more lines of events
+  command: Command,
+}
+
 type Command =
   | check(targets: cli.File)               // say whether the targets can be met
   | generate(targets: cli.File, Generate)  // write the event files and the expected tables
@@ -19,7 +24,7 @@ data Generate {
   out: cli.File,  // the folder to write, which has to be new or empty
 }
 
-Command is cli.Cli
+Options is cli.Cli { max_size as "--max-size N", command as "COMMAND" }
 Generate is cli.Cli { out as "-o --out FOLDER" }
 
 // Whichever command writes, it's for the targets in the text that it saves, and they passed the
@@ -29,8 +34,12 @@ claim before output.save(_, source, stated, _) {
     and contradictions.refuse_any(stated) returned _
 }
 
-// Whichever command invents events, the targets are within the limit.
-claim before dataset.invent(stated) { sizes.size_of(stated) <= sizes.default_limit }
+// Whichever command invents events, the targets are within the command line's limit.
+claim before dataset.invent(stated) {
+  any cli.read<Options>(_, _, _, _, _) returned options {
+    sizes.size_of(stated) <= options.max_size.size
+  }
+}
 
 claim never uses files except [files.read, output.save]
 
@@ -40,25 +49,39 @@ fn describe(stated: Targets) -> Text {
   "{players} and {cents}"
 }
 
-fn check(file: Path) {
-  stated = targets_file.parse(io.read_text(file))
+// Contradictions are reported whatever the size, so they come first.
+fn accept(source: Str, limit: Limit) -> Targets {
+  stated = targets_file.parse(source)
   contradictions.refuse_any(stated)
+  sizes.refuse_over(stated, limit)
+  stated
+}
+
+fn check(file: Path, limit: Limit) {
+  stated = accept(io.read_text(file), limit)
   Console.print("The targets can be met, with {describe(stated)}.")
 }
 
-fn generate(file: Path, folder: Path) {
+fn generate(file: Path, folder: Path, limit: Limit) {
   source = io.read_text(file)
-  stated = targets_file.parse(source)
+  stated = accept(source, limit)
   made = dataset.invent(stated)
   output.save(folder, source, stated, made)
   lines = made.delivered.size.with_noun("line", "lines")
   Console.print("Wrote {describe(stated)}, in {lines} of events.")
 }
 
-fn run(command: Command) {
+fn run(command: Command, limit: Limit) {
+  // No command refuses targets for their size unless they can be met and are over the limit.
+  claim if fails sizes.TooBig(_) {
+    any targets_file.parse(_) returned stated {
+      contradictions.can_be_met(stated) and sizes.size_of(stated) > limit.size
+    }
+  }
+
   match command {
-    :check(file) => check(file.path())
-    :generate(file, options) => generate(file.path(), options.out.path())
+    :check(file) => check(file.path(), limit)
+    :generate(file, options) => generate(file.path(), options.out.path(), limit)
   }
 }
 
@@ -72,13 +95,14 @@ fn report_contradictions(messages: [Text]) -> u8 {
 }
 
 fn main() -> u8 {
-  command = cli.read<Command>("invent-players") catch e { return cli.report(e) }
-  run(command) catch failure {
+  options = cli.read<Options>("invent-players") catch e { return cli.report(e) }
+  run(options.command, options.max_size) catch failure {
     return match failure {
       contradictions.Contradictory(e) => report_contradictions(e.messages)
       io.Error(e) => report(2, "{e}")
       targets_file.Malformed(e) => report(2, e.message)
       error.Error(e) => report(3, "can't write the output: {e.detail()}")
+      sizes.TooBig(e) => report(4, e.message())
     }
   }
 

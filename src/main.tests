@@ -12,6 +12,11 @@ const contradictory = `{"cohorts": {"2027-01-05": {"installs": 3, "payers": 1},`
 
 const huge = `{"cohorts":{"2027-01-04":{"installs":4294967295}}}`
 
+// Its size is 50.
+const mixed = `{"tutorial_steps":["move"],"cohorts":{"2027-01-04":{"installs":10,`
+  + `"returning":{"D1":4},"tutorial":{"move":7},"spending":{"D1":{"payers":2,"cents":500}}}},`
+  + `"duplicates":3,"late_uploads":2}`
+
 // Runs a test's commands on a machine whose file targets.json holds `source`.
 fn with_targets(source: Str, scene: fn()) {
   scenarios.run(main, autostart: false, files: [("targets.json", source)], scene)
@@ -49,6 +54,80 @@ test "check refuses a few zeros too many, and exits with 4" with scenarios {
     refused = run_command("check targets.json")
     expect refused.exit_code == 4 and refused.stdout == ""
     expect refused.stderr.contains("12,884,901,885")
+  })
+}
+
+test "generate writes nothing for targets over the limit, and says where to look" with scenarios {
+  with_targets(huge, () => {
+    expect run_command("generate targets.json --out o") == CommandResult {
+      exit_code: 4,
+      stderr: "invent-players: the targets' size is 12,884,901,885, which is over the limit of "
+        + "20,000,000. The most comes from cohorts.2027-01-04 (12,884,901,885). "
+        + "If that's no slip, --max-size raises the limit\n",
+    }
+
+    expect read_file("o/targets.json") is none
+  })
+}
+
+test "the limit is 20,000,000, and a size equal to it passes" with scenarios {
+  at_limit = `{"cohorts":{"2027-01-04":{"installs":6666666,"returning":{"D0":6666666}}},`
+    + `"duplicates":2,"late_uploads":1000}`
+  with_targets(at_limit, () => {
+    expect run_command("check targets.json")
+      == CommandResult { stdout: "The targets can be met, with 6,666,666 players and 0 cents.\n" }
+
+    write_file("over.json", at_limit.replace(`"duplicates":2`, `"duplicates":3`))
+    refused = run_command("check over.json")
+    expect refused.exit_code == 4 and refused.stderr.contains("20,000,001")
+  })
+}
+
+test "--max-size raises the limit, to any whole number" with scenarios {
+  with_targets(huge, () => {
+    expect run_command("check targets.json --max-size 12884901884").exit_code == 4
+    for limit in ["12884901885", "9223372036854775807", "99999999999999999999999"] {
+      expect run_command("check targets.json --max-size {limit}") == CommandResult {
+        stdout: "The targets can be met, with 4,294,967,295 players and 0 cents.\n",
+      }
+    }
+  })
+}
+
+test "--max-size lowers the limit too, and changes no file" with scenarios {
+  with_targets(mixed, () => {
+    refused = run_command("generate targets.json --out o --max-size 49")
+    expect refused.exit_code == 4 and refused.stdout == "" and refused.stderr.contains("--max-size")
+
+    wrote = CommandResult { stdout: "Wrote 10 players and 500 cents, in 69 lines of events.\n" }
+    expect run_command("generate targets.json --out o --max-size 50") == wrote
+    expect run_command("generate targets.json --out plain") == wrote
+    for name in ["targets.json", "events/2027-01-04.jsonl", "expected/daily_as_of.csv"] {
+      expect read_file("o/{name}") is some(text) and read_file("plain/{name}") == text
+    }
+  })
+}
+
+test "any other --max-size exits with 2" with scenarios {
+  with_targets(small, () => {
+    for command in ["check targets.json", "generate targets.json --out o"] {
+      for limit in ["0", "-1", "-99999999999999999999999", "1.5", "1e9", "20,000", "lots", ""] {
+        refused = run_command("{command} --max-size={limit}")
+        expect refused.exit_code == 2 and refused.stderr.contains("--max-size")
+      }
+    }
+  })
+}
+
+test "other mistakes are reported whatever the size" with scenarios {
+  unpaid = `5,"returning":{"D1":5},"spending":{"D1":{"payers":6,"cents":600}}}}}`
+  with_targets(huge.replace(`5}}}`, unpaid), () => {
+    write_file("misspelled.json", huge.replace(`5}}}`, `5,"payer":1}}}`))
+    for command in ["check", "generate --out o"] {
+      refused = run_command("{command} targets.json")
+      expect refused.exit_code == 1 and refused.stderr.contains("spending.D1.payers")
+      expect run_command("{command} misspelled.json").exit_code == 2
+    }
   })
 }
 
