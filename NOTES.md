@@ -28,6 +28,7 @@
 7. I get the whole output folder or none of it, and none of my files is overwritten.
 8. Targets over the size limit are refused before any event is invented, and no others are refused
    for their size.
+9. A run writes at least as many lines as its size, and at most three times as many.
 
 ## Other rules that a user would notice
 - Retention may rise from one day to the next, since a player can skip days.

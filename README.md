@@ -124,7 +124,8 @@ Proved, for every run that finishes:
   them. A figure is compared only with its nearest limit, such as the step before it, so mending one
   contradiction can reveal another. The two limits on noise are taken as NOTES.md gives them.
 - **Size.** No event is invented for targets over the limit. Targets are only refused for their size
-  if they're over the limit and aren't contradictory.
+  if they're over the limit and aren't contradictory. A run has at least as many lines of events as
+  its size, and at most three times as many.
 
 The compiler checks that reading the targets and inventing the events use no clock, and no chance
 but the seed. That cohorts and days are in order, with none repeated, is checked on every run.

@@ -6,6 +6,7 @@ import ./deliveries { Delivery }
 import ./population
 import ./promises
 import ./recount { Recount }
+import ./sizes
 import ./targets { Targets }
 
 // Each cohort takes the random stream of its day number, and this is past them all.
@@ -16,6 +17,7 @@ pub data Dataset { delivered: List<Delivery>, counted: Recount }
 pub spec fn is_right(made: Dataset, stated: Targets) -> Bool {
   promises.are_kept(made.delivered, stated)
     and recount.is_right(made.counted, made.delivered)
+    and sizes.is_near(made.delivered.size, sizes.size_of(stated))
     and made.delivered.sorted((a, b) => a.received.ms() < b.received.ms())
 }
 

@@ -3,7 +3,8 @@ import random { Rng }
 import time { DayNumber }
 import ./events { Action, Event, day_of, ms_per_day }
 import ./runs
-import ./sessions { steps_in }
+import ./sessions { fewest_actions, steps_in }
+import ./sizes
 import ./targets { Cents }
 
 // A day on which a player plays.
@@ -53,6 +54,7 @@ pub fn invent(edit rng: Rng, player: u64, steps: Size, visits: [Visit]) -> List<
   claim steps_reached(result) == range_list(0, steps)
   claim every day: Int { plays_on(result, day) == comes_on(visits, day) }
   claim every day: Int { spent_on(result, day) == planned_cents(visits, day) }
+  claim sizes.is_near(result.size, 1 + steps + fewest_events(visits))
 
   var history = List<Event>(), done = 0
   for i, visit in visits {
@@ -63,6 +65,7 @@ pub fn invent(edit rng: Rng, player: u64, steps: Size, visits: [Visit]) -> List<
     }
 
     invariant steps_reached(history) == range_list(0, done)
+    invariant sizes.is_near(history.size, Int(i > 0) + done + fewest_events(visits[..i]))
 
     // Now and then, someone who will be back leaves the rest of the tutorial until then.
     breaks_off = i < visits.size - 1 and rng.below(6) == 0
@@ -83,6 +86,11 @@ pub spec fn comes_on(visits: [Visit], day: Int) -> Bool {
 
 pub spec fn planned_cents(visits: [Visit], day: Int) -> Int {
   visits.sum(visit => if visit.day == day { visit.cents } else { 0 })
+}
+
+// This leaves out the install and the steps.
+pub spec fn fewest_events(visits: [Visit]) -> Int {
+  visits.sum(visit => fewest_actions(visit.cents))
 }
 
 // Makes an event of each action, on the given day.

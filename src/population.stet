@@ -6,24 +6,27 @@ import ./contradictions { is_consistent }
 import ./dashboard { Figure, Question, answer, are_apart, counts_toward, is_on, own_answer }
 import ./events { Event, day_of }
 import ./history {
-  Visit, comes_on, installs_first, is_in_time_order, is_numbered, is_player_by_player,
-  planned_cents, plays_on, spent_on, steps_reached,
+  Visit, comes_on, fewest_events, installs_first, is_in_time_order, is_numbered,
+  is_player_by_player, planned_cents, plays_on, spent_on, steps_reached,
 }
 import ./ids
 import ./promises {
   are_possible, have_own_ids, is_stated, meets_targets, recounts_to, shown, shown_at,
 }
 import ./roster { Roster, has_paid, meets, meets_day }
+import ./sizes { cohort_size, is_near }
 import ./targets { Cohort, Count, Day, Targets, falls_on }
 
 pub fn invent_all(stated: Targets) -> List<Event> {
   proved require every cohort in stated.cohorts { is_consistent(cohort) }
   claim meets_targets(result, stated)
   claim are_possible(result) and have_own_ids(result) and is_player_by_player(result)
+  claim is_near(result.size, stated.cohorts.sum(cohort => cohort_size(cohort)))
 
   var played = List<Event>()
   for i, cohort in stated.cohorts {
     invariant is_invented(played, stated.seed, stated.cohorts[..i])
+    invariant is_near(played.size, stated.cohorts[..i].sum(past => cohort_size(past)))
 
     spec before = played
     lives = invent(stated.seed, cohort)
@@ -48,6 +51,7 @@ fn invent(seed: Int, cohort: Cohort) -> List<List<Event>> {
   }
 
   claim adds_up(result, cohort) and recounts_to(joined(result), cohort)
+  claim is_near(joined(result).size, cohort_size(cohort))
 
   var rng = random.stream(seed, cohort.date.day_number())
   plan = roster.draw(edit rng, cohort)
@@ -63,6 +67,8 @@ fn invent(seed: Int, cohort: Cohort) -> List<List<Event>> {
 
   proof following_adds_up(lives, plan, cohort)
   proof cohort_recounts(lives, seed, cohort)
+  proof following_is_near(lives, plan.steps, plan.visits)
+  proof roster.adds_up_to_size(plan, cohort)
   lives
 }
 
@@ -120,10 +126,12 @@ fn invent_player(
 
 // The player does just what the roster says.
 spec fn follows(life: [Event], steps: Int, visits: [Visit]) -> Bool {
-  steps_reached(life) == range_list(0, steps) and every date: Int {
-    plays_on(life, date) == comes_on(visits, date)
-      and spent_on(life, date) == planned_cents(visits, date)
-  }
+  steps_reached(life) == range_list(0, steps)
+    and is_near(life.size, 1 + steps + fewest_events(visits))
+    and every date: Int {
+      plays_on(life, date) == comes_on(visits, date)
+        and spent_on(life, date) == planned_cents(visits, date)
+    }
 }
 
 proof fn following_adds_up(lives: [List<Event>], plan: Roster, cohort: Cohort) {

@@ -1,13 +1,15 @@
 // Decides which of a cohort's players reach each step, play on each day and pay.
-part proofs/roster
+part proofs/roster, proofs/roster_size
 
 import random { Rng }
 import time { DayNumber }
 import ./contradictions { is_consistent, is_consistent_day }
 import ./groups { choose, everyone_but, headcount, is_within, join }
-import ./history { Visit, comes_on, planned_cents }
+import ./history { Visit, comes_on, fewest_events, planned_cents }
+import ./sessions { fewest_actions }
 import ./shares
-import ./targets { Cents, Cohort, Count, Day, falls_on }
+import ./sizes { cohort_size }
+import ./targets { Cents, Cohort, Count, Day, Step, falls_on }
 
 // For each player, this has how many steps they reach, and the days on which they play.
 pub data Roster { steps: List<Size>, visits: List<List<Visit>> }

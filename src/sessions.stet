@@ -2,6 +2,7 @@
 import random { Rng }
 import ./events { Action, ms_per_day }
 import ./shares
+import ./sizes
 import ./targets { Cents }
 
 const session_counts: [Size; 6] = [1, 1, 1, 2, 2, 3]
@@ -12,6 +13,9 @@ const busyness: [F64; 24] = [
 ]
 
 pub spec fn steps_in(actions: [Action]) -> [Int] { actions.filter_map(action => action.step()) }
+
+// Any day of play has a session's start and its end, and a purchase if anything is spent.
+pub spec fn fewest_actions(cents: Int) -> Int { 2 + Int(cents > 0) }
 
 // Lists a day's actions. They pass the steps in `first_step..end_step`, and spend `cents`.
 pub fn script(
@@ -27,6 +31,7 @@ pub fn script(
   claim steps_in(result) == range_list(first_step, end_step)
   claim result.sum(action => action.cents()) == cents
   claim every action in result { action != :purchase(0) }
+  claim sizes.is_near(result.size, Int(installs) + end_step - first_step + fewest_actions(cents))
 
   var actions: List<Action> = if installs { [:install, :session_start] } else { [:session_start] }
   for step in first_step..end_step { actions.push(:tutorial_step(step)) }
@@ -37,6 +42,7 @@ pub fn script(
 fn free_play(edit rng: Rng, cents: Cents) -> List<Action> {
   claim every action in result { action is not :install | :tutorial_step(_) | :purchase(0) }
   claim result.sum(action => action.cents()) == cents
+  claim sizes.is_near(1 + result.size, fewest_actions(cents))
 
   session_count = session_counts[rng.below(session_counts.size)]
   purchase_count = min(cents, rng.between(1, session_count))
@@ -45,6 +51,7 @@ fn free_play(edit rng: Rng, cents: Cents) -> List<Action> {
   var actions = List<Action>()
   for session in 0..session_count {
     invariant actions.sum(action => action.cents()) == prices[..min(session, prices.size)].sum()
+    invariant actions.size == max(2 * session - 1, 0) + min(session, prices.size)
 
     if session > 0 { actions.push(:session_start) }
     if session < prices.size { actions.push(:purchase(prices[session])) }

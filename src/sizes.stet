@@ -40,6 +40,9 @@ pub spec fn cohort_size(cohort: Cohort) -> Int {
     + cohort.days.sum(day => day.payers)
 }
 
+// A run writes at least as many lines as its size, and at most three times as many.
+pub spec fn is_near(lines: Int, size: Int) -> Bool { size <= lines <= 3 * size }
+
 pub fn refuse_over(stated: Targets, limit: Limit) {
   claim succeeds == (size_of(stated) <= limit.size)
   claim if fails TooBig { size, .. } { size == size_of(stated) }

@@ -168,9 +168,27 @@ def add_calendar_rows(tables, lines, events):
                 tables["daily_as_of"].append([as_of, when, *shown[when]])
 
 
+def size_of(targets):
+    size = targets["duplicates"]
+    for stated in targets["cohorts"].values():
+        size += stated["installs"] + sum(stated["tutorial"].values())
+        size += 2 * sum({"D0": stated["installs"], **stated["returning"]}.values())
+        size += sum(spent["payers"] for spent in stated["spending"].values())
+    return size
+
+
+def generate(name, max_size):
+    arguments = ["generate", f"{name}.json", "--out", name, "--max-size", str(max_size)]
+    return subprocess.run([os.environ["PROGRAM"], *arguments], capture_output=True)
+
+
 def check(name, targets):
     Path(f"{name}.json").write_text(json.dumps(targets))
-    subprocess.run([os.environ["PROGRAM"], "generate", f"{name}.json", "--out", name], check=True)
+    size = size_of(targets)
+    if size > 1:
+        assert generate(name, size - 1).returncode == 4 and not Path(name).exists(), name
+    run = generate(name, max(size, 1))
+    assert run.returncode == 0, (name, run.stderr)
 
     lines = []
     for file in sorted(Path(name, "events").iterdir()):
@@ -178,6 +196,7 @@ def check(name, targets):
         assert {day(line["received_at"]) for line in arrivals} == {file.stem}
         lines += arrivals
     assert lines == sorted(lines, key=lambda line: line["received_at"])
+    assert size <= len(lines) <= 3 * size
 
     events = without_duplicates(lines, targets)
     check_noise(lines)

@@ -337,3 +337,17 @@ proof fn add_cohort(played: [Event], lives: [List<Event>], stated: Targets, i: I
   histories_join(played, more)
   others_change_nothing(more, played, cohort)
 }
+
+proof fn following_is_near(lives: [List<Event>], steps: [Size], visits: [List<Visit>]) {
+  require steps.size == lives.size and visits.size == lives.size
+  require every i, life in lives { is_near(life.size, 1 + steps[i] + fewest_events(visits[i])) }
+  claim is_near(
+    joined(lives).size,
+    lives.size + steps.sum() + visits.sum(own => fewest_events(own)),
+  )
+
+  if lives.size > 0 {
+    last = lives.size - 1
+    following_is_near(lives[..last], steps[..last], visits[..last])
+  }
+}
