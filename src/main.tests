@@ -1,7 +1,9 @@
 // These tests run the real main on a simulated machine.
 import file_details
+import unix { SignalKind }
 import server/scenarios {
-  CommandResult, check_all_or_nothing, check_concurrent, read_file, run_command, write_file,
+  CommandResult, check_all_or_nothing, check_concurrent, read_file, run_command, set_disk_fault,
+  start_command, write_file,
 }
 
 const small = `{"cohorts": {"2027-01-04": {"installs": 3, "returning": {"D1": 2},`
@@ -173,6 +175,46 @@ test "generate doesn't need to see the current folder" with scenarios {
 
 test "whatever fails, the folder is whole or missing" with scenarios {
   with_targets(small, () => check_all_or_nothing("generate targets.json --out o"))
+}
+
+// Lists everything in the current folder, hidden or not, with each file's text.
+fn everything() -> List<(Text, Text?)> {
+  paths = scenarios.main_host().run_function(() => io.walk(".", _ => true).map(entry => entry.name))
+  paths.map(path => (path, read_file(path)))
+}
+
+// Each sync takes a second, so the signals land in every one of them in turn.
+test "a run that's stopped leaves the output whole or as it was, and no more" with scenarios {
+  signal = each(SignalKind.int, SignalKind.term, SignalKind.hup)
+  is_empty_folder = each(false, true)
+  with_targets(small, () => {
+    host = scenarios.main_host()
+    expect run_command("generate targets.json --out o").exit_code == 0
+    whole = everything()
+
+    var delay = 500ms
+    loop {
+      set_disk_fault(:ok, optional: true)
+      host.run_function(() => io.remove_tree("o"))
+      if is_empty_folder { host.run_function(() => io.make_folders("o")) }
+      before = everything()
+
+      set_disk_fault(:slow(1s))
+      stopped = start_command("generate targets.json --out o")
+      if stopped.wait_for_exit(delay) is not none { break }
+
+      // Someone who sees no answer asks again.
+      stopped.signal(signal)
+      if stopped.wait_for_exit(250ms) is none { stopped.signal(signal) }
+
+      expect stopped.wait_for_exit(1m) == Int(signal.exit_code())
+      expect stopped.stdout() == "" and stopped.stderr() == ""
+      expect everything() == before or everything() == whole
+      delay += 1s
+    }
+
+    expect delay > 1s and everything() == whole
+  })
 }
 
 test "two runs at once don't mix their files" with scenarios {
