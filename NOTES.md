@@ -29,6 +29,8 @@
 8. Targets over the size limit are refused before any event is invented, and no others are refused
    for their size.
 9. A run writes at least as many lines as its size, and at most three times as many.
+10. If I stop a run by Ctrl-C, a request to terminate or closing the terminal, it leaves nothing half
+    written, and ends by that signal.
 
 ## Other rules that a user would notice
 - Retention may rise from one day to the next, since a player can skip days.
@@ -55,6 +57,6 @@
 - Changing the noise or another cohort doesn't change what a cohort's players do.
 - A date on which nothing arrives has no event file. `daily.csv` has a row for every date from the
   first that's stated to the last.
-- A run that's interrupted as it writes leaves the hidden folder `.partial-tree-of-NAME` beside the
-  output. The next run to that output removes it.
+- A run that's stopped prints nothing, and a second Ctrl-C doesn't cut its cleanup short. A signal
+  that it was started to ignore, as by nohup or a script's `&`, is still ignored.
 - A percentage has two places and rounds halves up. A percentage of nobody is blank.

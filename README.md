@@ -12,6 +12,12 @@ The output folder has to be new or empty, and its parent has to exist. It can be
 be the current folder. The exit code is 1 for contradictory targets, 2 for a command or a file that
 can't be understood, 3 if the output can't be written, and 4 for targets that are too big.
 
+Ctrl-C, a request to terminate or a closed terminal stops a run. It removes what it has half written,
+and ends by that signal, with the output as it was before or else whole. That's prompt, except at the
+very end, when it first waits for the disk to take what's been written: about 1.5 seconds for 2.3 GB
+on a fast disk, and longer on a slow one. A run that's killed outright, as by `kill -9`, may leave the
+hidden folder `.partial-tree-of-NAME` beside the output. The next run to that output removes it.
+
 ## Targets
 
 ```json
@@ -144,6 +150,9 @@ Only tested:
   other cohorts are.
 - That a seed gives the same files again, and that the folder appears whole or not at all and
   replaces nothing, even with a crash, a failing disk or a second run.
+- That a run that's stopped leaves nothing else behind, and how soon it stops.
 
 `test/recount.py` shares no code with the program. It recounts the built program's files against the
 targets, and against every table and its header, for the example and 100 random sets of targets.
+The scripts in `slow/` take minutes and gigabytes, so the gate doesn't run them. Run each in an empty
+folder, with the built program's path in `PROGRAM`.

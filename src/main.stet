@@ -7,6 +7,7 @@ import ./contradictions
 import ./dataset
 import ./output
 import ./sizes { Limit }
+import ./stopping
 import ./targets { Targets }
 import ./targets_file
 
@@ -103,6 +104,10 @@ fn main() -> u8 {
       targets_file.Malformed(e) => report(2, e.message)
       error.Error(e) => report(3, "can't write the output: {e.detail()}")
       sizes.TooBig(e) => report(4, e.message())
+      stopping.Stopped(e) => {
+        Signals.exit_with_signal(e.signal)
+        e.signal.exit_code()
+      }
     }
   }
 

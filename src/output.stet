@@ -7,6 +7,7 @@ import system
 import ./dataset { Dataset }
 import ./event_lines
 import ./events { date_of, day_of }
+import ./stopping
 import ./tables
 import ./targets { Targets }
 
@@ -23,7 +24,7 @@ pub fn save(folder: Path, source: Str, stated: Targets, made: Dataset) {
     allow_empty_target: true,
   }
 
-  file_trees.save_tree_with(target, options, tree => {
+  stopping.at_signal(() => file_trees.save_tree_with(target, options, tree => {
     tree.add_file("targets.json", fill: add => add(source))
     for expected in expected_tables {
       tree.add_file("expected/{expected.name}.csv", fill: add => add(expected.text))
@@ -35,7 +36,7 @@ pub fn save(folder: Path, source: Str, stated: Targets, made: Dataset) {
         for delivery in arrivals { add(event_lines.line(delivery, stated.step_names)) }
       })
     }
-  })
+  }))
 }
 
 // The finished folder takes an empty one's place. So a link has to be followed first, and the
