@@ -164,6 +164,14 @@ test "generate leaves a folder that has files in it alone" with scenarios {
   })
 }
 
+test "generate takes run/. as the folder run" with scenarios {
+  with_targets(mixed, () => {
+    expect run_command("generate targets.json --out run/. --max-size 50")
+      == CommandResult { stdout: "Wrote 10 players and 500 cents, in 69 lines of events.\n" }
+    expect read_file("run/targets.json") == mixed
+  })
+}
+
 test "generate doesn't need to see the current folder" with scenarios {
   with_targets(small, () => {
     write_file("/tmp/targets.json", small)
