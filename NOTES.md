@@ -59,4 +59,5 @@
   first that's stated to the last.
 - A run that's stopped prints nothing, and a second Ctrl-C doesn't cut its cleanup short. A signal
   that it was started to ignore, as by nohup or a script's `&`, is still ignored.
+- `--out run/` and `--out run/.` both mean `--out run`.
 - A percentage has two places and rounds halves up. A percentage of nobody is blank.

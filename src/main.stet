@@ -72,6 +72,11 @@ fn generate(file: Path, folder: Path, limit: Limit) {
   Console.print("Wrote {describe(stated)}, in {lines} of events.")
 }
 
+// A path keeps a last `/.`, and no folder can be made under that name. Any other `/.` is dropped.
+fn folder_path(name: system.Setting) -> Path {
+  if name.ends_with("/.") { "{name}/" } else { "{name}" }
+}
+
 fn run(command: Command, limit: Limit) {
   // No command refuses targets for their size unless they can be met and are over the limit.
   claim if fails sizes.TooBig(_) {
@@ -82,7 +87,7 @@ fn run(command: Command, limit: Limit) {
 
   match command {
     :check(file) => check(file.path(), limit)
-    :generate(file, options) => generate(file.path(), options.out.path(), limit)
+    :generate(file, options) => generate(file.path(), folder_path(options.out.setting()), limit)
   }
 }
 
