@@ -1,19 +1,10 @@
 # Notes
 
 ## Open questions about the spec
-- **What does "return on a later day" count?** Taken as playing on exactly that UTC calendar day
-  after the install date. Rolling retention, 24-hour windows and local time zones aren't offered.
-- **What happens on a day that isn't stated?** Nobody plays. Filling in a curve between D1 and D7
-  would put figures on the dashboard that nobody asked for.
-- **How is spending stated?** As payers and cents for each install date and day since install, in
-  one currency, with no refunds. The spec has no price list, so a purchase is any number of cents.
-- **What is one late upload?** Taken as one batch: the rest of one player's day, which arrives on a
-  later date. So there are more late events than late uploads.
-- **May figures be percentages?** No. A percentage would have to be rounded to whole players, which
-  is a quiet adjustment.
-- **Should an empty output folder be filled where it is?** It's replaced, so that the output appears
-  whole or not at all. It loses its group, its access list and any permission that the umask removes,
-  and it can't be the current folder. Filling it would keep those, but a crash could leave a part.
+- **May a stop take over five seconds on a slow disk?** A run ends by waiting for the disk to take
+  all that it wrote, and a signal can't cut that wait short. It's about 1.5 seconds for a month's
+  launch on a fast disk. Without the wait, a power cut could leave a part of the output, against
+  rule 7, so it stays.
 
 ## Rules that must always hold
 1. Once I remove the duplicates, recounting the events gives exactly the players and cents that I
@@ -33,6 +24,13 @@
     written, and ends by that signal.
 
 ## Other rules that a user would notice
+- A return is play on exactly that UTC calendar day after the install date. There's no rolling
+  retention, 24-hour window or local time zone.
+- Nobody plays on a day that isn't stated, so no curve is filled in between D1 and D7.
+- Spending is in one currency, with no refunds, and a purchase is any number of cents.
+- A late upload is one batch: the rest of one player's day, which arrives on a later date. So there
+  can be more late events than late uploads.
+- Targets are counts, and never percentages.
 - Retention may rise from one day to the next, since a player can skip days.
 - `returning.D0` may be stated, but has to equal `installs`.
 - A payer plays on the day of the purchase, and a purchase is at least one cent.

@@ -9,8 +9,11 @@ should show. Load the events, and compare your dashboard with the tables.
     tmp/invent-players generate examples/launch.json --out tmp/launch
 
 The output folder has to be new or empty, and its parent has to exist. It can be a link, but it can't
-be the current folder. The exit code is 1 for contradictory targets, 2 for a command or a file that
-can't be understood, 3 if the output can't be written, and 4 for targets that are too big.
+be the current folder. An empty folder is replaced whole, so it may lose its group and permissions.
+To write into a shared folder, name a new one inside it, as in `--out shared/launch`.
+
+The exit code is 1 for contradictory targets, 2 for a command or a file that can't be understood, 3
+if the output can't be written, and 4 for targets that are too big.
 
 Ctrl-C, a request to terminate or a closed terminal stops a run. It removes what it has half written,
 and ends by that signal, with the output as it was before or else whole. That's prompt, except at the
