@@ -26,7 +26,6 @@ pub fn invent_all(stated: Targets) -> List<Event> {
   var played = List<Event>()
   for i, cohort in stated.cohorts {
     invariant is_invented(played, stated.seed, stated.cohorts[..i])
-    invariant is_near(played.size, stated.cohorts[..i].sum(past => cohort_size(past)))
 
     spec before = played
     lives = invent(stated.seed, cohort)

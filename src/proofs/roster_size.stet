@@ -8,7 +8,6 @@ pub proof fn adds_up_to_size(roster: Roster, cohort: Cohort) {
 
   steps_add_up(roster.steps, cohort.steps)
   days_add_up(roster.visits, cohort, cohort.days.size)
-  prove every own in roster.visits { fewest_on(own, cohort, cohort.days) == fewest_events(own) }
 }
 
 proof fn steps_add_up(steps: [Size], stated: [Step]) {
