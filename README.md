@@ -140,8 +140,9 @@ The compiler checks that reading the targets and inventing the events use no clo
 but the seed. That cohorts and days are in order, with none repeated, is checked on every run.
 
 Only tested:
-- Reading the targets and `--max-size`, the wording and the names in each message, and the exit
-  codes. That `check` refuses what `generate` does.
+- Reading the targets, the wording and the names in each message, and the exit codes.
+- That the limit is `--max-size` or else 20,000,000, and that `check` refuses the targets that
+  `generate` does.
 - That targets which pass the check do finish, without a panic, and that memory goes by the number
   of events. Running out of it isn't tested.
 - Writing the events as JSON, and dividing them into a file for each date.
