@@ -15,11 +15,12 @@ To write into a shared folder, name a new one inside it, as in `--out shared/lau
 The exit code is 1 for contradictory targets, 2 for a command or a file that can't be understood, 3
 if the output can't be written, and 4 for targets that are too big.
 
-Ctrl-C, a request to terminate or a closed terminal stops a run. It removes what it has half written,
-and ends by that signal, with the output as it was before or else whole. That's prompt, except at the
-very end, when it first waits for the disk to take what's been written: about 1.5 seconds for 2.3 GB
-on a fast disk, and longer on a slow one. A run that's killed outright, as by `kill -9`, may leave the
-hidden folder `.partial-tree-of-NAME` beside the output. The next run to that output removes it.
+Ctrl-C, a request to terminate or a closed terminal stops a run. It removes what it has half
+written, and ends by that signal, with the output as it was before or else whole. That's prompt,
+except at the very end, when it first waits for the disk to take what's been written: about 1.5
+seconds for 2.3 GB on a fast disk, and longer on a slow one. A run that's killed outright, as by
+`kill -9`, may leave the hidden folder `.partial-tree-of-NAME` beside the output. The next run to
+that output removes it.
 
 ## Targets
 
