@@ -1,10 +1,9 @@
 # Notes
 
 ## Open questions about the spec
-- **May a stop take over five seconds on a slow disk?** A run ends by waiting for the disk to take
-  all that it wrote, and a signal can't cut that wait short. It's about 1.5 seconds for a month's
-  launch on a fast disk. Without the wait, a power cut could leave a part of the output, against
-  rule 7, so it stays.
+- **Does a mistake fit if the export leaves out a row that only the mistake has?** `dated by arrival`
+  can put players on a date after the table's last. An export that stops at the table's last date
+  then lacks that row, which counts as blanks, so the mistake isn't named.
 
 ## Rules that must always hold
 1. Once I remove the duplicates, recounting the events gives exactly the players and cents that I
@@ -22,6 +21,11 @@
 9. A run writes at least as many lines as its size, and at most three times as many.
 10. If I stop a run by Ctrl-C, a request to terminate or closing the terminal, it leaves nothing half
     written, and ends by that signal.
+11. `compare` says that a column matches exactly when none of its figures differs, and names no
+    mistake unless it fits the whole column.
+12. The daily, retention, funnel, spending and cohorts tables, as `generate` writes them, always
+    match their own targets.
+13. `compare` writes no file.
 
 ## Other rules that a user would notice
 - A return is play on exactly that UTC calendar day after the install date. There's no rolling
@@ -57,5 +61,20 @@
   first that's stated to the last.
 - A run that's stopped prints nothing, and a second Ctrl-C doesn't cut its cleanup short. A signal
   that it was started to ignore, as by nohup or a script's `&`, is still ignored.
+- A stop may wait for a slow disk, since without that wait a power cut could leave part of the output.
 - `--out run/` and `--out run/.` both mean `--out run`.
 - A percentage has two places and rounds halves up. A percentage of nobody is blank.
+- `compare` refuses the targets before it looks at the export, and reports only the export's first
+  problem. The line that it names is the file's own, counting blank lines, and for a row it's the
+  line on which that starts.
+- An export is UTF-8, and each row has as many cells as the header. Blank lines are skipped.
+- Spaces around a column's name, a date, a day or a figure are ignored. A step is spelled exactly as
+  in the targets.
+- Two columns with the same name in any letter case are a repeat, even if they aren't compared.
+- A figure may have a sign and any number of digits. Commas have to mark thousands, so `44,44` is
+  unreadable, as are `1e3`, `$5` and a `%` on a figure that isn't a percentage. A negative percentage
+  is rounded as if it had no sign.
+- A day fits in a signed 64-bit number, and a negative one is `-1` or `D-1`.
+- With `duplicates counted`, a cohort's `installs` counts lines too, and its percentages are of that.
+- Whether a retention or spending row may be left out goes by the figures that it's compared with. So
+  a mistake can fit an export that leaves out the rows which that mistake empties.
