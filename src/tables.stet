@@ -2,14 +2,13 @@
 // decide which rows there are, so that a figure that's stated as 0 still has one.
 import csv
 import ./events { date_of }
+import ./layouts { Layout }
 import ./recount { Activity, CohortCount, Recount }
 import ./targets { Cohort, Targets }
 
 pub data Table { name: Text, text: Text }
 
 type Ratio = Decimal(2)
-
-const activity_columns = "installs,players,sessions,payers,purchases,cents"
 
 pub fn all(stated: Targets, counted: Recount) -> List<Table> {
   [
@@ -30,7 +29,7 @@ fn daily(cohorts: [Cohort], counted: Recount) -> Table {
     for day, added in file.news { totals.get_or_insert(day, Activity {}).add(added) }
   }
 
-  var out = with_header("date,{activity_columns}")
+  var out = with_header(Layout.daily.header())
   days = cohorts.flat_map(cohort => cohort.days.map(day => cohort.date.day_number() + day.age))
   if days.min() is some(first) and days.max() is some(last) {
     for day in first..=last {
@@ -44,7 +43,7 @@ fn daily(cohorts: [Cohort], counted: Recount) -> Table {
 
 // Has a row for each date whose figures a file changes, with those figures once it's loaded.
 fn daily_as_of(counted: Recount) -> Table {
-  var out = with_header("as_of,date,{activity_columns}"), totals = Map<Int, Activity>()
+  var out = with_header("as_of,{Layout.daily.header()}"), totals = Map<Int, Activity>()
   for file in by_day(counted.files) {
     for added in by_day(file.value.news) {
       if added.value == Activity {} { continue }
@@ -59,7 +58,7 @@ fn daily_as_of(counted: Recount) -> Table {
 }
 
 fn retention(cohorts: [Cohort], counted: Recount) -> Table {
-  var out = with_header("install_date,day,installs,players,percent")
+  var out = with_header(Layout.retention.header())
   for cohort in cohorts {
     found = count_of(cohort, counted)
     for day in cohort.days {
@@ -73,7 +72,7 @@ fn retention(cohorts: [Cohort], counted: Recount) -> Table {
 }
 
 fn funnel(cohorts: [Cohort], counted: Recount) -> Table {
-  var out = with_header("install_date,step,players,percent_of_installs,percent_of_previous")
+  var out = with_header(Layout.funnel.header())
   for cohort in cohorts {
     found = count_of(cohort, counted)
     var previous = found.installs
@@ -89,7 +88,7 @@ fn funnel(cohorts: [Cohort], counted: Recount) -> Table {
 }
 
 fn spending(cohorts: [Cohort], counted: Recount) -> Table {
-  var out = with_header("install_date,day,payers,purchases,cents,cumulative_cents")
+  var out = with_header(Layout.spending.header())
   for cohort in cohorts {
     found = count_of(cohort, counted)
     var total = 0
@@ -105,7 +104,7 @@ fn spending(cohorts: [Cohort], counted: Recount) -> Table {
 }
 
 fn cohort_totals(cohorts: [Cohort], counted: Recount) -> Table {
-  var out = with_header("install_date,installs,payers,percent_paying,cents")
+  var out = with_header(Layout.cohorts.header())
   for cohort in cohorts {
     found = count_of(cohort, counted)
     cents = found.by_age.values().sum(activity => activity.cents)

@@ -1,0 +1,41 @@
+// The columns of the tables that a dashboard's export can be compared with.
+
+pub table Layout | date_column: Str | part_column: Str? {
+  daily          | "date"           | none
+  retention      | "install_date"   | "day"
+  funnel         | "install_date"   | "step"
+  spending       | "install_date"   | "day"
+  cohorts        | "install_date"   | none
+}
+
+// A column of figures.
+pub table Column      | is_percentage: Bool {
+  installs            | false
+  players             | false
+  sessions            | false
+  payers              | false
+  purchases           | false
+  cents               | false
+  cumulative_cents    | false
+  percent             | true
+  percent_of_installs | true
+  percent_of_previous | true
+  percent_paying      | true
+}
+
+pub fn Layout.columns(self) -> List<Column> {
+  match self {
+    :daily => [:installs, :players, :sessions, :payers, :purchases, :cents]
+    :retention => [:installs, :players, :percent]
+    :funnel => [:players, :percent_of_installs, :percent_of_previous]
+    :spending => [:payers, :purchases, :cents, :cumulative_cents]
+    :cohorts => [:installs, :payers, :percent_paying, :cents]
+  }
+}
+
+pub fn Layout.header(self) -> Text {
+  var header = "{@date_column}"
+  if @part_column is some(name) { header.add(",{name}") }
+  for column in @columns() { header.add(",{column.name}") }
+  header
+}
