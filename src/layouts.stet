@@ -39,3 +39,8 @@ pub fn Layout.header(self) -> Text {
   for column in @columns() { header.add(",{column.name}") }
   header
 }
+
+// Names a row. `part` is a day since install, or a step's position, or 0 if the table has neither.
+pub data RowKey { date: Int, part: Int = 0 }
+
+pub RowKey is Ordered
