@@ -44,3 +44,14 @@ pub fn Layout.header(self) -> Text {
 pub data RowKey { date: Int, part: Int = 0 }
 
 pub RowKey is Ordered
+
+// In hundredths, with halves rounded up. A share of nobody is none.
+pub fn percentage(part: Int, whole: Int) -> i128? {
+  (10_000 * i128(part)).div_round(whole, :half_up)
+}
+
+// Writes a figure as the tables have it, which is blank for none.
+pub fn Column.cell(self, figure: i128?) -> Text {
+  units = figure else return ""
+  if @is_percentage { "{units / 100}.{Int(units % 100).zero_pad(2)}" } else { "{units}" }
+}

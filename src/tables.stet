@@ -2,13 +2,11 @@
 // decide which rows there are, so that a figure that's stated as 0 still has one.
 import csv
 import ./events { date_of }
-import ./layouts { Layout }
+import ./layouts { Column, Layout, percentage }
 import ./recount { Activity, CohortCount, Recount }
 import ./targets { Cohort, Targets }
 
 pub data Table { name: Text, text: Text }
-
-type Ratio = Decimal(2)
 
 pub fn all(stated: Targets, counted: Recount) -> List<Table> {
   [
@@ -141,11 +139,7 @@ fn by_day<T: Copy>(map: Map<Int, T>) -> List<MapEntry<Int, T>> {
 }
 
 // A share of nobody is left blank.
-fn percent(part: Int, whole: Int) -> Text {
-  if whole == 0 { return "" }
-  ratio = Ratio.from_ratio(100 * part, whole, :half_up) else panic("it's at most 100")
-  ratio.text()
-}
+fn percent(part: Int, whole: Int) -> Text { Column.percent.cell(percentage(part, whole)) }
 
 fn with_header(columns: Str) -> csv.Writer {
   var out = csv.Writer.for_programs(',', line_ending: :lf)
