@@ -4,7 +4,7 @@ import ./tally { Loaded, Totals }
 
 pub type Figures {
   layout: Layout,
-  rows: Map<RowKey, Totals>,
+  pub readonly rows: Map<RowKey, Totals>,
   cohorts: Map<RowKey, Totals>,
   spent: List<Spent>,  // In order of their keys.
 }
@@ -62,4 +62,12 @@ fn Figures.at_previous_step(self, key: RowKey) -> Int {
 fn Figures.spent_by(self, key: RowKey) -> i128 {
   so_far = @spent[..@spent.partition_point(day => day.key <= key)]
   if so_far.last() is some(day) and day.key.date == key.date { day.cents } else { 0 }
+}
+
+pub fn Figures.may_leave_out(self, key: RowKey) -> Bool {
+  match @layout {
+    :retention => @get(key, :players) == 0
+    :spending => @get(key, :payers) == 0
+    :daily | :funnel | :cohorts => false
+  }
 }

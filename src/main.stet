@@ -3,13 +3,19 @@ import cli
 import error
 import io
 import system
+import time
+import ./comparison
 import ./contradictions
 import ./dataset
+import ./export_file
+import ./layouts { Layout }
 import ./output
 import ./sizes { Limit }
 import ./stopping
+import ./tally
 import ./targets { Targets }
 import ./targets_file
+import ./wording
 
 // Invents players whose game events add up to stated retention, funnel and spending figures.
 data Options {
@@ -20,13 +26,20 @@ data Options {
 type Command =
   | check(targets: cli.File)               // say whether the targets can be met
   | generate(targets: cli.File, Generate)  // write the event files and the expected tables
+  // say where a dashboard's export of one table differs, and why
+  | compare(targets: cli.File, table: Layout, export: cli.File, Compare)
 
 data Generate {
   out: cli.File,  // the folder to write, which has to be new or empty
 }
 
+data Compare {
+  as_of: time.Date?,  // count only the event files up to and including this date
+}
+
 Options is cli.Cli { max_size as "--max-size N", command as "COMMAND" }
 Generate is cli.Cli { out as "-o --out FOLDER" }
+Compare is cli.Cli { as_of as "--as-of DATE" }
 
 // Whichever command writes, it's for the targets in the text that it saves, and they passed the
 // check.
@@ -72,12 +85,25 @@ fn generate(file: Path, folder: Path, limit: Limit) {
   Console.print("Wrote {describe(stated)}, in {lines} of events.")
 }
 
+// Returns whether anything differs. The export is read first, since inventing can take a while.
+fn compare(file: Path, layout: Layout, export_path: Path, as_of: time.Date?, limit: Limit) -> Bool {
+  claim never uses files except [files.read]
+
+  stated = accept(io.read_text(file), limit)
+  export = export_file.parse(io.read(export_path), layout, stated.step_names)
+  loaded = tally.load(dataset.invent(stated).delivered, as_of?.day_number())
+  found = comparison.compare(export, loaded)
+  for line in wording.lines(found, export, stated.step_names) { Console.print(line) }
+  found.differs()
+}
+
 // A path keeps a last `/.`, and no folder can be made under that name. Any other `/.` is dropped.
 fn folder_path(name: system.Setting) -> Path {
   if name.ends_with("/.") { "{name}/" } else { "{name}" }
 }
 
-fn run(command: Command, limit: Limit) {
+// Returns the exit code.
+fn run(command: Command, limit: Limit) -> u8 {
   // No command refuses targets for their size unless they can be met and are over the limit.
   claim if fails sizes.TooBig(_) {
     any targets_file.parse(_) returned stated {
@@ -88,7 +114,18 @@ fn run(command: Command, limit: Limit) {
   match command {
     :check(file) => check(file.path(), limit)
     :generate(file, options) => generate(file.path(), folder_path(options.out.setting()), limit)
+    :compare(file, layout, export, options) => if compare(
+      file.path(),
+      layout,
+      export.path(),
+      options.as_of,
+      limit,
+    ) {
+      return 5
+    }
   }
+
+  0
 }
 
 fn report(exit_code: u8, message: Str) -> u8 {
@@ -103,10 +140,11 @@ fn report_contradictions(messages: [Text]) -> u8 {
 fn main() -> u8 {
   options = cli.read<Options>("invent-players") catch e { return cli.report(e) }
   run(options.command, options.max_size) catch failure {
-    return match failure {
+    match failure {
       contradictions.Contradictory(e) => report_contradictions(e.messages)
       io.Error(e) => report(2, "{e}")
       targets_file.Malformed(e) => report(2, e.message)
+      export_file.Unreadable(e) => report(2, "line {e.line} of the export: {e.problem}")
       error.Error(e) => report(3, "can't write the output: {e.detail()}")
       sizes.TooBig(e) => report(4, e.message())
       stopping.Stopped(e) => {
@@ -115,6 +153,4 @@ fn main() -> u8 {
       }
     }
   }
-
-  0
 }

@@ -231,3 +231,118 @@ test "two runs at once don't mix their files" with scenarios {
     check_concurrent("generate targets.json --out o", "generate other.json --out o", busy: ["busy"])
   })
 }
+
+const quiet = `{"tutorial_steps":["move","finish"],"cohorts":{"2027-01-04":{"installs":12,`
+  + `"returning":{"D1":5,"D3":2},"tutorial":{"move":9,"finish":4},`
+  + `"spending":{"D0":{"payers":2,"cents":1410},"D1":{"payers":2,"cents":998}}}}}`
+
+const noisy = quiet.replace("}}}}}", `}}}},"duplicates":8,"late_uploads":4,"max_days_late":2}`)
+
+// `arguments` are the table and any options.
+fn compared(arguments: Str, rows: [Str]) -> CommandResult {
+  write_file("mine.csv", rows.join("\n") + "\n")
+  run_command("compare targets.json {arguments} mine.csv")
+}
+
+fn reported(exit_code: Int, lines: [Str]) -> CommandResult {
+  CommandResult { exit_code, stdout: lines.join("\n") + "\n" }
+}
+
+test "compare takes an export as a spreadsheet writes it, and writes no file" with scenarios {
+  with_targets(noisy, () => {
+    write_file(
+      "mine.csv",
+      "\u{feff}CENTS,Date,Arpu,Players,region\r\n,2027-01-07,0,2,all\r\n"
+        + "\"1,410\",2027-01-04,117.5,12,all\r\n998.0,2027-01-05,199.6,5,all\r\n",
+    )
+
+    before = everything()
+    expect run_command("compare targets.json daily mine.csv")
+      == reported(0, ["players: matches", "cents: matches", "Not compared: Arpu, region"])
+    expect everything() == before
+  })
+}
+
+test "compare lists differences in the table's order, as they're written" with scenarios {
+  with_targets(noisy, () => {
+    expect compared("funnel", [
+      "install_date,step,players,percent_of_installs,percent_of_previous",
+      "2027-01-04,finish,4.4,33.333333333333336,44.445%",
+      "2027-01-04,move,,74.995%,75",
+    ])
+      == reported(5, [
+        "2027-01-04 move players: expected 9, got nothing",
+        "2027-01-04 finish players: expected 4, got 4.4",
+        "2027-01-04 finish percent_of_previous: expected 44.44, got 44.445%",
+        "players: 2 wrong",
+        "percent_of_installs: matches",
+        "percent_of_previous: 1 wrong",
+      ])
+  })
+}
+
+test "a missing row counts as blanks, and an extra one is judged by the events" with scenarios {
+  with_targets(noisy, () => {
+    expect compared("cohorts", ["install_date,payers,percent_paying", "2027-01-03,0,5"])
+      == reported(5, [
+        "2027-01-03 percent_paying: expected nothing, got 5",
+        "2027-01-04 payers: expected 3, got nothing",
+        "2027-01-04 percent_paying: expected 25.00, got nothing",
+        "payers: 1 wrong",
+        "percent_paying: 2 wrong",
+      ])
+  })
+}
+
+test "a spending row without payers may be left out, or added" with scenarios {
+  with_targets(quiet, () => {
+    expect compared("spending", [
+      "install_date,day,cents,cumulative_cents",
+      "2027-01-04,-1,0,0",
+      "2027-01-04,0,1410,1410",
+      "2027-01-04,1,998,2408",
+      "2027-01-04,2,0,2408",
+    ]) == reported(0, ["cents: matches", "cumulative_cents: matches"])
+  })
+}
+
+test "--as-of leaves out the later event files" with scenarios {
+  with_targets(noisy, () => {
+    rows: List<Str> = ["date,players,cents", "2027-01-04,10,1410", "2027-01-05,4,998"]
+    expect compared("daily --as-of 2027-01-05", rows) == reported(5, [
+      "2027-01-04 players: expected 11, got 10",
+      "players: 1 wrong",
+      "cents: matches",
+    ])
+  })
+}
+
+test "an export or a command that can't be read exits with 2" with scenarios {
+  with_targets(noisy, () => {
+    expect compared("retention", [
+      "install_date,day,players",
+      "2027-01-04,1,5",
+      "2027-01-04,0,12",
+      "2027-01-04,D1,5",
+    ])
+      == CommandResult {
+        exit_code: 2,
+        stderr: "invent-players: line 4 of the export: this row repeats an earlier one\n",
+      }
+
+    write_file("fine.csv", "date,players\n")
+    for arguments in ["daily missing.csv", "files fine.csv", "daily fine.csv --as-of 2027-02-30"] {
+      refused = run_command("compare targets.json {arguments}")
+      expect refused.exit_code == 2 and refused.stdout == ""
+    }
+  })
+}
+
+test "compare refuses targets just as check does, whatever the export" with scenarios {
+  (source, options, exit_code) =
+    each((contradictory, "", 1), (`{}`, "", 2), (huge, "", 4), (mixed, " --max-size 49", 4))
+  with_targets(source, () => {
+    refused = run_command("check targets.json{options}")
+    expect refused.exit_code == exit_code and compared("daily{options}", ["nonsense"]) == refused
+  })
+}

@@ -1,0 +1,46 @@
+// Finds where an export differs from the events.
+import ./export_file { Export }
+import ./figures { Figures }
+import ./layouts { Column, RowKey }
+import ./tally { Loaded }
+
+// `got` is as the export has it, and is blank for a missing row.
+pub data Difference { key: RowKey, column: Column, expected: i128?, got: Text }
+
+// What's found in one column.
+pub data Verdict { column: Column, differences: List<Difference> }
+
+pub data Comparison { verdicts: List<Verdict> }
+
+pub fn Comparison.differs(self) -> Bool { @verdicts.any(verdict => verdict.differences.size > 0) }
+
+pub fn compare(export: Export, loaded: Loaded) -> Comparison {
+  right = figures.count(loaded, export.layout)
+  var verdicts = List<Verdict>()
+  for at, column in export.columns {
+    verdicts.push(Verdict { column, differences: differences(export, at, right) })
+  }
+
+  Comparison { verdicts }
+}
+
+// `at` is a position in the export's `columns`.
+fn differences(export: Export, at: Int, right: Figures) -> List<Difference> {
+  column = export.columns[at]
+  var found = List<Difference>()
+  for key, row in export.rows {
+    expected = right.get(key, column)
+    if row[at].units != (expected else 0) {
+      found.push(Difference { key, column, expected, got: row[at].text })
+    }
+  }
+
+  // A missing row that no event falls in is all zeros, or else may be left out.
+  for key, _ in right.rows {
+    if export.rows.has(key) or right.may_leave_out(key) { continue }
+    expected = right.get(key, column)
+    if (expected else 0) != 0 { found.push(Difference { key, column, expected, got: "" }) }
+  }
+
+  found
+}
