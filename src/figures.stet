@@ -1,5 +1,6 @@
 // Works out the figure for any row of a table, even a row that `generate` doesn't write.
 import ./layouts { Column, Layout, RowKey, percentage }
+import ./mistakes { Method }
 import ./tally { Loaded, Totals }
 
 pub type Figures {
@@ -12,9 +13,14 @@ pub type Figures {
 // What a cohort has spent, up to and including one day.
 data Spent { key: RowKey, cents: i128 }
 
-pub fn count(loaded: Loaded, layout: Layout) -> Figures {
-  rows = tally.count(loaded, layout)
-  cohorts = if layout is :retention | :funnel { tally.count(loaded, :cohorts) } else { Map() }
+pub fn count(loaded: Loaded, layout: Layout, method: Method) -> Figures {
+  rows = tally.count(loaded, layout, method)
+  cohorts = if layout is :retention | :funnel {
+    tally.count(loaded, :cohorts, method)
+  } else {
+    Map()
+  }
+
   spent = if layout is :spending { running_totals(rows) } else { [] }
   Figures { layout, rows, cohorts, spent }
 }

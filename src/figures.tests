@@ -26,8 +26,14 @@ fn sample() -> List<Delivery> {
   ]
 }
 
-fn row(layout: Layout, date: Int, part: Int = 0, as_of: Int? = none) -> Text {
-  counted = count(tally.load(sample(), as_of), layout)
+fn row(
+  layout: Layout,
+  date: Int,
+  part: Int = 0,
+  as_of: Int? = none,
+  method: Method = :right,
+) -> Text {
+  counted = count(tally.load(sample(), as_of), layout, method)
   layout.columns().map(column => column.cell(counted.get(RowKey { date, part }, column))).join(",")
 }
 
@@ -57,4 +63,28 @@ test "a player whose install isn't loaded yet is only in daily" {
   expect row(:retention, 10, 1, as_of: 11) == "1,0,0.00"
   expect row(:cohorts, 10, as_of: 12) == row(:cohorts, 10)
   expect row(:daily, 10, as_of: 9) == "0,0,0,0,0,0"
+}
+
+test "with duplicates counted, players and payers still count once" {
+  expect row(:daily, 10, method: :duplicates) == "3,2,1,1,2,200"
+  expect row(:retention, 10, 1, method: :duplicates) == "3,1,33.33"
+  expect row(:cohorts, 11, method: :duplicates) == "2,0,0.00,0"
+}
+
+test "with late events dropped, a player whose install is late is only in daily" {
+  expect row(:daily, 11, method: :dropping) == "1,2,0,1,2,23"
+  expect row(:cohorts, 10, method: :dropping) == "1,1,100.00,100"
+  expect row(:daily, 10, method: :duplicates_and_dropping) == "2,1,1,1,1,100"
+}
+
+test "dated by arrival, a player can play before installing" {
+  expect row(:spending, 12, -1, method: :arrival) == "1,2,23,23"
+  expect row(:spending, 12, 0, method: :arrival) == "0,0,0,23"
+  expect row(:daily, 12, as_of: 11, method: :arrival) == "0,0,0,0,0,0"
+}
+
+test "an install that's counted on two dates leaves the player in the first cohort" {
+  expect row(:daily, 13, method: :duplicates_and_arrival) == "1,1,0,0,0,0"
+  expect row(:retention, 11, 2, method: :duplicates_and_arrival) == "2,1,50.00"
+  expect row(:cohorts, 13, method: :duplicates_and_arrival) == "0,0,,0"
 }

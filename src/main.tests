@@ -274,9 +274,9 @@ test "compare lists differences in the table's order, as they're written" with s
         "2027-01-04 move players: expected 9, got nothing",
         "2027-01-04 finish players: expected 4, got 4.4",
         "2027-01-04 finish percent_of_previous: expected 44.44, got 44.445%",
-        "players: 2 wrong",
+        "players: 2 wrong, fits no known mistake",
         "percent_of_installs: matches",
-        "percent_of_previous: 1 wrong",
+        "percent_of_previous: 1 wrong, fits no known mistake",
       ])
   })
 }
@@ -288,8 +288,8 @@ test "a missing row counts as blanks, and an extra one is judged by the events" 
         "2027-01-03 percent_paying: expected nothing, got 5",
         "2027-01-04 payers: expected 3, got nothing",
         "2027-01-04 percent_paying: expected 25.00, got nothing",
-        "payers: 1 wrong",
-        "percent_paying: 2 wrong",
+        "payers: 1 wrong, fits no known mistake",
+        "percent_paying: 2 wrong, fits no known mistake",
       ])
   })
 }
@@ -302,7 +302,12 @@ test "a spending row without payers may be left out, or added" with scenarios {
       "2027-01-04,0,1410,1410",
       "2027-01-04,1,998,2408",
       "2027-01-04,2,0,2408",
-    ]) == reported(0, ["cents: matches", "cumulative_cents: matches"])
+    ])
+      == reported(0, [
+        "cents: matches",
+        "cumulative_cents: matches",
+        "Not ruled out: duplicates counted, late events dropped, dated by arrival",
+      ])
   })
 }
 
@@ -311,7 +316,7 @@ test "--as-of leaves out the later event files" with scenarios {
     rows: List<Str> = ["date,players,cents", "2027-01-04,10,1410", "2027-01-05,4,998"]
     expect compared("daily --as-of 2027-01-05", rows) == reported(5, [
       "2027-01-04 players: expected 11, got 10",
-      "players: 1 wrong",
+      "players: 1 wrong, fits late events dropped or dated by arrival",
       "cents: matches",
     ])
   })
@@ -344,5 +349,62 @@ test "compare refuses targets just as check does, whatever the export" with scen
   with_targets(source, () => {
     refused = run_command("check targets.json{options}")
     expect refused.exit_code == exit_code and compared("daily{options}", ["nonsense"]) == refused
+  })
+}
+
+test "two mistakes are named together only if neither fits alone" with scenarios {
+  with_targets(noisy, () => {
+    expect compared("daily", [
+      "date,cents,payers,players,installs",
+      "2027-01-04,1857,2,10,11",
+      "2027-01-05,998,2,4,0",
+      "2027-01-07,0,0,2,0",
+    ])
+      == reported(5, [
+        "2027-01-04 installs: expected 12, got 11",
+        "2027-01-04 players: expected 12, got 10",
+        "2027-01-04 cents: expected 1410, got 1857",
+        "2027-01-05 players: expected 5, got 4",
+        "installs: 1 wrong, fits duplicates counted and late events dropped",
+        "players: 2 wrong, fits late events dropped",
+        "payers: matches",
+        "cents: 1 wrong, fits duplicates counted",
+      ])
+  })
+}
+
+test "a mistake has to fit the rows that only it has" with scenarios {
+  with_targets(noisy, () => {
+    rows: List<Str> = [
+      "install_date,day,players",
+      "2027-01-06,0,1",
+      "2027-01-05,D0,1",
+      "2027-01-04,3,3",
+      "2027-01-04,2,1",
+      "2027-01-04,1,3",
+      "2027-01-04,0,10",
+    ]
+
+    expect compared("retention", rows) == reported(5, [
+      "2027-01-04 D0 players: expected 12, got 10",
+      "2027-01-04 D1 players: expected 5, got 3",
+      "2027-01-04 D2 players: expected 0, got 1",
+      "2027-01-04 D3 players: expected 2, got 3",
+      "2027-01-05 D0 players: expected 0, got 1",
+      "2027-01-06 D0 players: expected 0, got 1",
+      "players: 6 wrong, fits dated by arrival",
+    ])
+
+    expect compared("retention", rows.filter(row => row != "2027-01-06,0,1")).stdout
+      .ends_with("players: 5 wrong, fits no known mistake\n")
+  })
+}
+
+test "duplicates can take the cents past 64 bits" with scenarios {
+  rich = `{"cohorts":{"2027-01-04":{"installs":1,`
+    + `"spending":{"D0":{"payers":1,"cents":9223372036854775807}}}},"duplicates":1000}`
+  with_targets(rich, () => {
+    expect compared("cohorts", ["install_date,cents", "2027-01-04,9223372036854775807"])
+      == reported(0, ["cents: matches", "Not ruled out: late events dropped, dated by arrival"])
   })
 }

@@ -3,6 +3,7 @@
 import ./deliveries { Delivery }
 import ./events { Event, day_of }
 import ./layouts { Layout, RowKey }
+import ./mistakes { Method }
 
 // The lines that a dashboard has loaded, with each player's together.
 pub type Loaded { lines: List<Delivery> }
@@ -43,12 +44,12 @@ fn Totals.add(edit self, event: Event) {
 }
 
 // Has only the rows that some line falls in.
-pub fn count(loaded: Loaded, layout: Layout) -> Map<RowKey, Totals> {
+pub fn count(loaded: Loaded, layout: Layout, method: Method) -> Map<RowKey, Totals> {
   var rows = Map<RowKey, Totals>()
   for life in loaded.lines.chunks_by(line => line.event.player) {
-    installed = first_install(life)
+    installed = first_install(life, method)
     for line in life {
-      if row_of(line, installed, layout) is some(key) {
+      if row_of(line, installed, layout, method) is some(key) {
         rows.get_or_insert(key, Totals {}).add(line.event)
       }
     }
@@ -57,17 +58,14 @@ pub fn count(loaded: Loaded, layout: Layout) -> Map<RowKey, Totals> {
   rows
 }
 
-// The day on which a line counts, or none if it doesn't.
-fn counted_on(line: Delivery) -> Int? {
-  if line.label is :duplicate { none } else { day_of(line.event.at) }
+fn first_install(life: [Delivery], method: Method) -> Int? {
+  life
+    .filter_map(line => if line.event.action is :install { method.counted_on(line) } else { none })
+    .min()
 }
 
-fn first_install(life: [Delivery]) -> Int? {
-  life.filter_map(line => if line.event.action is :install { counted_on(line) } else { none }).min()
-}
-
-fn row_of(line: Delivery, installed: Int?, layout: Layout) -> RowKey? {
-  day = try counted_on(line)
+fn row_of(line: Delivery, installed: Int?, layout: Layout, method: Method) -> RowKey? {
+  day = try method.counted_on(line)
   match layout {
     :daily => RowKey { date: day }
     :cohorts => RowKey { date: try installed }

@@ -3,6 +3,7 @@ import ./comparison { Comparison, Difference, Verdict }
 import ./events { date_of }
 import ./export_file { Export }
 import ./layouts { Layout, RowKey }
+import ./mistakes { Method }
 
 pub fn lines(found: Comparison, export: Export, step_names: [Text]) -> List<Text> {
   // The sort is stable, so a row's differences stay in the order of the columns.
@@ -15,6 +16,8 @@ pub fn lines(found: Comparison, export: Export, step_names: [Text]) -> List<Text
 
   for verdict in found.verdicts { report.push("{verdict.column.name}: {summary(verdict)}") }
   if export.others.size > 0 { report.push("Not compared: {export.others.join(", ")}") }
+  hidden = found.not_ruled_out()
+  if hidden.size > 0 { report.push("Not ruled out: {listed(hidden, ", ")}") }
   report
 }
 
@@ -37,5 +40,12 @@ fn or_nothing(cell: Str) -> Str {
 }
 
 fn summary(verdict: Verdict) -> Text {
-  if verdict.differences.is_empty() { "matches" } else { "{verdict.differences.size} wrong" }
+  if verdict.differences.is_empty() { return "matches" }
+  named = verdict.named()
+  cause = if named.is_empty() { "no known mistake" } else { listed(named, " or ") }
+  "{verdict.differences.size} wrong, fits {cause}"
+}
+
+fn listed(methods: [Method], separator: Str) -> Text {
+  methods.map(method => method.wording).join(separator)
 }
