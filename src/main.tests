@@ -1,5 +1,6 @@
 // These tests run the real main on a simulated machine.
 import file_details
+import json
 import unix { SignalKind }
 import server/scenarios {
   CommandResult, check_all_or_nothing, check_concurrent, read_file, run_command, set_disk_fault,
@@ -406,5 +407,35 @@ test "duplicates can take the cents past 64 bits" with scenarios {
   with_targets(rich, () => {
     expect compared("cohorts", ["install_date,cents", "2027-01-04,9223372036854775807"])
       == reported(0, ["cents: matches", "Not ruled out: late events dropped, dated by arrival"])
+  })
+}
+
+test "the tables match their own targets, whatever a step is called" with scenarios {
+  names: List<Text> = [
+    "a",
+    "A",
+    " a ",
+    "a,b",
+    "\"",
+    "a\r\nb",
+    "a\rb",
+    "=1+1",
+    "\u{feff}a",
+    "D7",
+    "step",
+  ]
+  steps = names.map(name => json.encode(name))
+  reached = steps.map(step => "{step}: 2").join(",")
+  source = `{"duplicates": 9, "late_uploads": 3, "tutorial_steps": [`
+    + steps.join(",")
+    + `], "cohorts": {"0000-01-01": {"installs": 3, "tutorial": {`
+    + reached
+    + "}}}}"
+  with_targets(each(source, noisy, `{"cohorts": {}}`), () => {
+    expect run_command("generate targets.json --out o").exit_code == 0
+    for layout in Layout.all {
+      found = run_command("compare targets.json {layout.name} o/expected/{layout.name}.csv")
+      expect found.exit_code == 0 and found.stdout.count(": matches\n") == layout.columns().size
+    }
   })
 }

@@ -249,10 +249,12 @@ def random_targets(seed):
 
 
 LAUNCH = json.loads((Path(__file__).parent / "../examples/launch.json").read_text())
-check("launch", LAUNCH)
-for case in range(100):
-    check(f"case{case}", random_targets(case))
 
-# With this little noise, chance alone would leave some kind of event out.
-for seed in range(10):
-    check(f"quiet{seed}", {**LAUNCH, "seed": seed, "duplicates": 5, "late_uploads": 2})
+if __name__ == "__main__":
+    check("launch", LAUNCH)
+    for case in range(100):
+        check(f"case{case}", random_targets(case))
+
+    # With this little noise, chance alone would leave some kind of event out.
+    for seed in range(10):
+        check(f"quiet{seed}", {**LAUNCH, "seed": seed, "duplicates": 5, "late_uploads": 2})
