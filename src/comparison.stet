@@ -13,42 +13,138 @@ pub data Verdict { column: Column, differences: List<Difference>, fits: List<Met
 
 pub data Comparison { verdicts: List<Verdict> }
 
+// Whether the export's figure differs in this row, which neither side need have. `at` is a position
+// in the export's `columns`.
+spec fn is_wrong(export: Export, at: Int, right: Figures, key: RowKey) -> Bool {
+  expected = right.get(key, export.columns[at]) else 0
+  match export.rows.get(key) {
+    some(row) => row[at].units != expected
+    none => expected != 0 and not match export.layout {
+      :retention => right.get(key, :players) == 0
+      :spending => right.get(key, :payers) == 0
+      :daily | :funnel | :cohorts => false
+    }
+  }
+}
+
+spec fn matches(export: Export, at: Int, right: Figures) -> Bool {
+  every key: RowKey { not is_wrong(export, at, right, key) }
+}
+
+// Each row that's wrong is listed once, and no other.
+spec fn lists_differences(found: [Difference], export: Export, at: Int, right: Figures) -> Bool {
+  every key: RowKey {
+    found.count(each => each.key == key) == Int(is_wrong(export, at, right, key))
+  }
+}
+
 pub fn Comparison.differs(self) -> Bool { @verdicts.any(verdict => verdict.differences.size > 0) }
 
 // A pair of mistakes is only named if no single one fits.
 pub fn Verdict.named(self) -> List<Method> {
+  claim every mistake in result { @fits.has(mistake) }
+  claim every mistake in singles { result.has(mistake) == @fits.has(mistake) }
+  claim every pair in pairs {
+    result.has(pair) == (@fits.has(pair) and every single in singles { not @fits.has(single) })
+  }
+
   alone = singles.filter(mistake => @fits.has(mistake))
   if alone.is_empty() { pairs.filter(mistake => @fits.has(mistake)) } else { alone }
 }
 
 // The mistakes that a dashboard could be making, although its export matches.
 pub fn Comparison.not_ruled_out(self) -> List<Method> {
+  claim every mistake: Method {
+    result.has(mistake)
+      == (singles.has(mistake) and every verdict in @verdicts {
+        verdict.differences.is_empty() and verdict.fits.has(mistake)
+      })
+  }
+
   if @differs() { return [] }
   singles.filter(mistake => @verdicts.all(verdict => verdict.fits.has(mistake)))
 }
 
 pub fn compare(export: Export, loaded: Loaded) -> Comparison {
+  claim result.verdicts.map(verdict => verdict.column) == export.columns
+  claim every at, verdict in result.verdicts {
+    lists_differences(verdict.differences, export, at, figures.count(loaded, export.layout, :right))
+  }
+
+  claim every at, verdict in result.verdicts {
+    verdict.differences.is_empty()
+      == matches(export, at, figures.count(loaded, export.layout, :right))
+  }
+
+  claim every at, verdict in result.verdicts {
+    every mistake: Method {
+      verdict.fits.has(mistake)
+        == (mistake is not :right
+          and matches(export, at, figures.count(loaded, export.layout, mistake)))
+    }
+  }
+
   right = figures.count(loaded, export.layout, :right)
   var verdicts = List<Verdict>()
   for at, column in export.columns {
     verdicts.push(Verdict { column, differences: differences(export, at, right), fits: [] })
   }
 
-  for mistake in singles + pairs {
-    mistaken = figures.count(loaded, export.layout, mistake)
-    for at in 0..verdicts.size {
-      if differences(export, at, mistaken).is_empty() { verdicts[at].fits.push(mistake) }
+  spec before = verdicts
+  tried = singles + pairs
+  for n, mistake in tried {
+    invariant verdicts.size == before.size and every at, verdict in verdicts {
+      verdict.column == before[at].column and identical(verdict.differences, before[at].differences)
     }
+
+    invariant every at, verdict in verdicts {
+      every each: Method {
+        verdict.fits.has(each)
+          == (tried[..n].has(each)
+            and matches(export, at, figures.count(loaded, export.layout, each)))
+      }
+    }
+
+    add_where_it_fits(edit verdicts, export, mistake, figures.count(loaded, export.layout, mistake))
   }
 
   Comparison { verdicts }
 }
 
-// `at` is a position in the export's `columns`.
+fn add_where_it_fits(edit verdicts: [Verdict], export: Export, mistake: Method, mistaken: Figures) {
+  proved require verdicts.size == export.columns.size and mistaken.layout == export.layout
+  claim every at, verdict in verdicts {
+    verdict.column == (old verdicts)[at].column
+      and identical(verdict.differences, (old verdicts)[at].differences)
+  }
+
+  claim every at, verdict in verdicts {
+    every each: Method {
+      verdict.fits.has(each)
+        == ((old verdicts)[at].fits.has(each)
+          or (each == mistake and matches(export, at, mistaken)))
+    }
+  }
+
+  for at in 0..verdicts.size {
+    if differences(export, at, mistaken).is_empty() { verdicts[at].fits.push(mistake) }
+  }
+}
+
 fn differences(export: Export, at: Int, right: Figures) -> List<Difference> {
+  proved require 0 <= at < export.columns.size and right.layout == export.layout
+  claim lists_differences(result, export, at, right)
+  claim result.is_empty() == matches(export, at, right)
+
   column = export.columns[at]
   var found = List<Difference>()
   for key, row in export.rows {
+    invariant every other: RowKey {
+      found.count(each => each.key == other) == Int(
+        export.rows.has(other) and not _rest.has(other) and is_wrong(export, at, right, other)
+      )
+    }
+
     expected = right.get(key, column)
     if row[at].units != (expected else 0) {
       found.push(Difference { key, column, expected, got: row[at].text })
@@ -57,6 +153,13 @@ fn differences(export: Export, at: Int, right: Figures) -> List<Difference> {
 
   // A missing row that no event falls in is all zeros, or else may be left out.
   for key, _ in right.rows {
+    invariant every other: RowKey {
+      found.count(each => each.key == other) == Int(
+        (export.rows.has(other) or (right.rows.has(other) and not _rest.has(other)))
+          and is_wrong(export, at, right, other)
+      )
+    }
+
     if export.rows.has(key) or right.may_leave_out(key) { continue }
     expected = right.get(key, column)
     if (expected else 0) != 0 { found.push(Difference { key, column, expected, got: "" }) }

@@ -15,6 +15,8 @@ pub data Export {
   rows: Map<RowKey, List<Entry>>,
   others: List<Text>,
 }
+  where every column in columns { layout.columns().has(column) },
+    every _, row in rows { row.size == columns.size }
 
 // Where each column is in a line.
 data Header { date: Int, part: Int?, figures: List<(Column, Int)>, others: List<Text> }

@@ -4,7 +4,7 @@ import ./mistakes { Method }
 import ./tally { Loaded, Totals }
 
 pub type Figures {
-  layout: Layout,
+  pub readonly layout: Layout,
   pub readonly rows: Map<RowKey, Totals>,
   cohorts: Map<RowKey, Totals>,
   spent: List<Spent>,  // In order of their keys.
@@ -14,6 +14,8 @@ pub type Figures {
 data Spent { key: RowKey, cents: i128 }
 
 pub fn count(loaded: Loaded, layout: Layout, method: Method) -> Figures {
+  claim result.layout == layout
+
   rows = tally.count(loaded, layout, method)
   cohorts = if layout is :retention | :funnel {
     tally.count(loaded, :cohorts, method)
