@@ -1,15 +1,27 @@
 // Adds up the lines of the event files that fall in each row of a table. Unlike a recount, it takes
 // nothing for granted about which of a player's lines there are.
+part proofs/tally
+
+import ./counting { behind, counts, dated, falls_in, is_in_cohort }
+import ./dashboard { measure, players_behind }
 import ./deliveries { Delivery }
+import ./distinct
 import ./events { Event, day_of }
 import ./layouts { Layout, RowKey }
 import ./mistakes { Method }
+import ./runs
 
 // The lines that a dashboard has loaded, with each player's together.
-pub type Loaded { lines: List<Delivery> }
+pub type Loaded { pub readonly lines: List<Delivery> }
+  claim runs.is_grouped(@lines, line => line.event.player)
 
 // `as_of` is the day of the last event file to load.
 pub fn load(take lines: List<Delivery>, as_of: Int?) -> Loaded {
+  claim is_permutation(
+    result.lines,
+    if as_of is some(last) { dashboard.loaded(old lines, last) } else { old lines },
+  )
+
   if as_of is some(last) { lines.retain(line => day_of(line.received) <= last) }
   lines.sort_by_int(line => Int.wrap(line.event.player))
   Loaded { lines }
@@ -25,6 +37,15 @@ pub data Totals {
   cents: i128 = 0,
   last_player: u64? = none,
   last_payer: u64? = none,
+}
+
+pub spec fn adds_up(totals: Totals, played: [Event]) -> Bool {
+  totals.installs == measure(played, :installs)
+    and totals.players == measure(played, :players)
+    and totals.sessions == measure(played, :sessions)
+    and totals.payers == measure(played, :payers)
+    and totals.purchases == measure(played, :purchases)
+    and totals.cents == measure(played, :cents)
 }
 
 fn Totals.add(edit self, event: Event) {
@@ -45,20 +66,50 @@ fn Totals.add(edit self, event: Event) {
 
 // Has only the rows that some line falls in.
 pub fn count(loaded: Loaded, layout: Layout, method: Method) -> Map<RowKey, Totals> {
-  var rows = Map<RowKey, Totals>()
-  for life in loaded.lines.chunks_by(line => line.event.player) {
-    installed = first_install(life, method)
-    for line in life {
-      if row_of(line, installed, layout, method) is some(key) {
-        rows.get_or_insert(key, Totals {}).add(line.event)
-      }
-    }
+  claim every key: RowKey {
+    adds_up(result.get(key) else Totals {}, behind(loaded.lines, layout, key, method))
   }
 
+  var rows = Map<RowKey, Totals>()
+  lives = loaded.lines.chunks_by(line => line.event.player)
+  spec var done = 0
+  for n, life in lives {
+    invariant done == lives[..n].sum(past => past.size) and 0 <= done <= loaded.lines.size
+    invariant every key: RowKey {
+      is_kept(rows.get(key) else Totals {}, so_far(loaded.lines, done, layout, key, method))
+    }
+
+    proof next_player(loaded.lines, n, done, layout, method)
+    spec player = life[0].event.player
+    installed = first_install(life, method)
+    for i, line in life {
+      invariant every key: RowKey {
+        is_ready(
+          rows.get(key) else Totals {},
+          so_far(loaded.lines, done + i, layout, key, method),
+          player,
+        )
+      }
+
+      spec before = rows
+      row = row_of(line, installed, layout, method)
+      if row is some(key) { rows.get_or_insert(key, Totals {}).add(line.event) }
+      proof next_line(before, rows, loaded.lines, done + i, row, layout, method)
+    }
+
+    spec done += life.size
+  }
+
+  proof runs.runs_cover(loaded.lines, line => line.event.player)
   rows
 }
 
 fn first_install(life: [Delivery], method: Method) -> Int? {
+  proved require life.size > 0 and every line in life { line.event.player == life[0].event.player }
+  claim every date: Int {
+    (result == date) == is_in_cohort(life, life[0].event.player, date, method)
+  }
+
   life
     .filter_map(line => if line.event.action is :install { method.counted_on(line) } else { none })
     .min()

@@ -1,0 +1,50 @@
+// Which lines are behind each row of a table, with or without a mistake. Only claims use this.
+import ./deliveries { Delivery }
+import ./events { Event, day_of }
+import ./layouts { Layout, RowKey }
+import ./mistakes { Method }
+
+pub spec fn counts(line: Delivery, method: Method) -> Bool {
+  (line.label is not :duplicate
+      or method is :duplicates | :duplicates_and_dropping | :duplicates_and_arrival)
+    and not (method is :dropping | :duplicates_and_dropping
+      and day_of(line.received) > day_of(line.event.at))
+}
+
+pub spec fn dated(line: Delivery, method: Method) -> Int {
+  day_of(if method is :arrival | :duplicates_and_arrival { line.received } else { line.event.at })
+}
+
+spec fn is_install_of(line: Delivery, player: u64, method: Method) -> Bool {
+  line.event.player == player and line.event.action is :install and counts(line, method)
+}
+
+// The player's first counted install is on this date.
+pub spec fn is_in_cohort(lines: [Delivery], player: u64, date: Int, method: Method) -> Bool {
+  (any line in lines {
+    is_install_of(line, player, method) and dated(line, method) == date
+  })
+    and every line in lines {
+      if is_install_of(line, player, method) { dated(line, method) >= date }
+    }
+}
+
+pub spec fn falls_in(
+  lines: [Delivery],
+  line: Delivery,
+  layout: Layout,
+  key: RowKey,
+  method: Method,
+) -> Bool {
+  is_member = is_in_cohort(lines, line.event.player, key.date, method)
+  counts(line, method) and match layout {
+    :daily => dated(line, method) == key.date and key.part == 0
+    :cohorts => is_member and key.part == 0
+    :retention | :spending => is_member and dated(line, method) == key.date + key.part
+    :funnel => is_member and line.event.action is :tutorial_step(step) and step == key.part
+  }
+}
+
+pub spec fn behind(lines: [Delivery], layout: Layout, key: RowKey, method: Method) -> [Event] {
+  lines.filter(line => falls_in(lines, line, layout, key, method)).map(line => line.event)
+}
