@@ -1,8 +1,15 @@
 // Which lines are behind each row of a table, with or without a mistake. Only claims use this.
+part proofs/counting
+
+import ./dashboard {
+  Figure, Question, answer, asked_about, installed_on, is_repeat, measure, without_duplicates,
+}
 import ./deliveries { Delivery }
 import ./events { Event, day_of }
 import ./layouts { Layout, RowKey }
 import ./mistakes { Method }
+import ./promises
+import ./targets { Targets }
 
 pub spec fn counts(line: Delivery, method: Method) -> Bool {
   (line.label is not :duplicate
@@ -47,4 +54,56 @@ pub spec fn falls_in(
 
 pub spec fn behind(lines: [Delivery], layout: Layout, key: RowKey, method: Method) -> [Event] {
   lines.filter(line => falls_in(lines, line, layout, key, method)).map(line => line.event)
+}
+
+// With every file loaded and no mistake, a row's figures are the answers behind `generate`'s
+// tables.
+pub proof fn agrees_with_the_tables(
+  delivered: [Delivery],
+  loaded: [Delivery],
+  stated: Targets,
+  key: RowKey,
+  figure: Figure,
+) {
+  require promises.are_kept(delivered, stated) and is_permutation(loaded, delivered)
+
+  spec played = without_duplicates(delivered)
+  claim measure(behind(loaded, :daily, RowKey { date: key.date }, :right), figure)
+    == answer(played, Question { figure, installed: none, day: key.date })
+  claim measure(behind(loaded, :cohorts, RowKey { date: key.date }, :right), figure)
+    == answer(played, Question { figure, installed: key.date, day: none })
+  claim every layout in [Layout.retention, Layout.spending] {
+    measure(behind(loaded, layout, key, :right), figure)
+      == answer(played, Question { figure, installed: key.date, day: key.date + key.part })
+  }
+
+  claim measure(behind(loaded, :funnel, key, :right), :players)
+    == answer(played, Question { figure: :reached(key.part), installed: key.date, day: none })
+
+  labels_and_cohorts_agree(delivered, loaded, stated)
+  same_answer(
+    delivered,
+    loaded,
+    :daily,
+    RowKey { date: key.date },
+    Question { figure, installed: none, day: key.date },
+  )
+  same_answer(
+    delivered,
+    loaded,
+    :cohorts,
+    RowKey { date: key.date },
+    Question { figure, installed: key.date, day: none },
+  )
+  spec at_age = Question { figure, installed: key.date, day: key.date + key.part }
+  same_answer(delivered, loaded, :retention, key, at_age)
+  same_answer(delivered, loaded, :spending, key, at_age)
+  same_answer(
+    delivered,
+    loaded,
+    :cohorts,
+    RowKey { date: key.date },
+    Question { figure: :reached(key.part), installed: key.date, day: none },
+  )
+  step_is_part_of_cohort(loaded, key)
 }

@@ -44,7 +44,7 @@ pub spec fn asked_about(played: [Event], question: Question) -> [Event] {
   played.filter(event => is_asked(played, event, question))
 }
 
-spec fn is_asked(played: [Event], event: Event, question: Question) -> Bool {
+pub spec fn is_asked(played: [Event], event: Event, question: Question) -> Bool {
   is_on(event, question.day)
     and if question.installed is some(day) { installed_on(played, event.player, day) }
 }

@@ -63,7 +63,7 @@ pub proof fn order_is_ignored(a: [Event], b: [Event], question: Question) {
   measure_ignores_order(asked_about(a, question), asked_about(b, question), question.figure)
 }
 
-proof fn measure_ignores_order(a: [Event], b: [Event], figure: Figure) {
+pub proof fn measure_ignores_order(a: [Event], b: [Event], figure: Figure) {
   require is_permutation(a, b)
   claim measure(a, figure) == measure(b, figure)
 
