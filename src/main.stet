@@ -111,6 +111,9 @@ fn run(command: Command, limit: Limit) -> u8 {
     }
   }
 
+  // Only `generate` writes anything.
+  claim if command is not :generate(_, _) { output.save never called }
+
   match command {
     :check(file) => check(file.path(), limit)
     :generate(file, options) => generate(file.path(), folder_path(options.out.setting()), limit)
