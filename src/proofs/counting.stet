@@ -73,8 +73,4 @@ proof fn step_is_part_of_cohort(loaded: [Delivery], key: RowKey) {
     line => falls_in(loaded, line, :cohorts, RowKey { date: key.date }, :right),
     event => dashboard.counts_toward(event, :reached(key.part)),
   )
-  filter_all(
-    behind(loaded, :funnel, key, :right),
-    event => dashboard.counts_toward(event, :players),
-  )
 }

@@ -106,10 +106,7 @@ proof fn next_line(
   } by {
     played = so_far(lines, at, layout, key, method)
     if row == key {
-      prove identical(so_far(lines, at + 1, layout, key, method), played + [event])
       one_more_event(before.get(key) else Totals {}, after.get(key) else Totals {}, played, event)
-    } else {
-      prove identical(so_far(lines, at + 1, layout, key, method), played)
     }
   }
 }
