@@ -25,3 +25,8 @@ counted=$(cat big/events/*.jsonl | awk -F'"' '
   $16 == "purchase" { cents += substr($19, 2) }
   END { printf "%d %d %d %d", count["install"], count["tutorial_step"], cents, duplicates }')
 test "$counted" = '200000 150000 123456789 100000' || { echo "counted $counted"; exit 1; }
+
+# Each table matches its own targets, though daily.csv has 2.9 million rows.
+for table in daily retention funnel spending cohorts; do
+  "$PROGRAM" compare targets.json $table big/expected/$table.csv > report
+done
