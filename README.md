@@ -2,18 +2,19 @@
 
 Invents game event histories that add up to the retention, funnel and spending figures that you
 state, adds labeled duplicates and late uploads, and writes the tables that a correct dashboard
-should show. Load the events, and compare your dashboard with the tables.
+should show. Load the events, and `compare` says where your dashboard differs, and why.
 
     stet build -o tmp/invent-players
     tmp/invent-players check examples/launch.json
     tmp/invent-players generate examples/launch.json --out tmp/launch
+    tmp/invent-players compare examples/launch.json spending examples/spending.csv
 
 The output folder has to be new or empty, and its parent has to exist. It can be a link, but it can't
 be the current folder. An empty folder is replaced whole, so it may lose its group and permissions.
 To write into a shared folder, name a new one inside it, as in `--out shared/launch`.
 
 The exit code is 1 for contradictory targets, 2 for a command or a file that can't be understood, 3
-if the output can't be written, and 4 for targets that are too big.
+if the output can't be written, 4 for targets that are too big, and 5 if an export differs.
 
 Ctrl-C, a request to terminate or a closed terminal stops a run. It removes what it has half
 written, and ends by that signal, with the output as it was before or else whole. That's prompt,
@@ -70,7 +71,7 @@ The size of the targets is the fewest lines of events that could meet them:
 - one for each payer on each day;
 - one for each duplicate. Late uploads add nothing.
 
-Both commands refuse a size over 20,000,000, and name the cohort or the duplicates that add most.
+Each command refuses a size over 20,000,000, and names the cohort or the duplicates that add most.
 `--max-size N` sets another limit, and never changes the files. Targets that are malformed or
 contradictory are reported as such, whatever their size.
 
@@ -108,6 +109,50 @@ The tables in `expected/` count each event once, on the date when it occurred.
 | `cohorts.csv` | cohort | installs, different payers and their percentage, cents |
 | `files.csv` | event file | lines, lines with each label, late uploads |
 
+## Comparing a dashboard
+
+`compare TARGETS TABLE EXPORT` checks your dashboard's CSV export of `daily`, `retention`, `funnel`,
+`spending` or `cohorts`. It invents the events again, so it needs no output folder, and about as much
+memory as `generate`, plus 0.5 to 2 GB for each million rows of the export. With `--as-of DATE`, only
+the event files up to and including that date count. For `examples/spending.csv`, which is
+
+    install_date,day,payers,cents,arpu
+    2027-01-04,D0,18,8982,8.98
+    2027-01-04,D7,9,12790,12.79
+    2027-01-05,D1,11,5988,7.49
+
+the command at the top of this page lists each difference, and then sums up each column:
+
+    2027-01-04 D7 cents: expected 12491, got 12790
+    2027-01-05 D1 payers: expected 12, got 11
+    payers: 1 wrong, fits no known mistake
+    cents: 1 wrong, fits duplicates counted
+    Not compared: arpu
+
+- The export needs the table's keys (`date`, `install_date`, `day`, `step`) and at least one of its
+  figures. Columns come in any order and letter case, and rows in any order. A day is `7` or `D7`, and
+  may be negative. Quotes, Windows line ends and a byte order mark are fine.
+- `1410`, `1410.0` and `"1,410"` are equal, and a blank equals 0. A percentage may end with `%`, and
+  is rounded to two places, halves up. Nothing else is rounded.
+- A row that the table lacks is judged by the events too. A missing row counts as blanks, except that
+  retention rows without players and spending rows without payers may be left out.
+- A repeated row or column, a missing column that's needed, an unknown step or anything unreadable
+  exits with 2, and the message names the line.
+
+| Mistake | What the dashboard does |
+|-|-|
+| `duplicates counted` | Every line counts, though players and payers still count once each |
+| `late events dropped` | Lines received after their own date are left out |
+| `dated by arrival` | Each line that counts takes the date when it was received |
+
+A cohort is the players whose first counted install is on its date, so a player with no counted
+install is only in `daily`. A mistake fits a column if nothing there would differ, were the mistake's
+figures the right ones. Every mistake that fits is named. If none does, `duplicates counted` is tried
+together with each of the others.
+
+If nothing differs, a last line such as `Not ruled out: late events dropped` lists the mistakes that
+would have given the same figures. Try more noise, or more columns.
+
 ## What's proved, and what's only tested
 
 The proofs begin with the targets once they've been read, and end with the events and the recount
@@ -137,13 +182,23 @@ Proved, for every run that finishes:
   if they're over the limit and aren't contradictory. A run has at least as many lines of events as
   its size, and at most three times as many.
 
+Proved of `compare`, once the export has been read. `src/counting.stet` says which lines count.
+- **Counts.** Each row's installs, players, sessions, payers, purchases and cents are those of the
+  lines that count for it, with any mistake or none, and as of any date. With no mistake and every
+  file, they're the same counts as are behind the tables.
+- **Verdicts.** Every row in which a column differs is found, once, and no other, whether or not the
+  export has the row. So a column matches exactly when none of its figures differs. A mistake is found
+  to fit exactly when nothing in the column differs from that mistake's figures, and no other is
+  named. Getting those figures from the counts is only tested, as below.
+- **It writes no file.**
+
 The compiler checks that reading the targets and inventing the events use no clock, and no chance
 but the seed. That cohorts and days are in order, with none repeated, is checked on every run.
 
 Only tested:
 - Reading the targets, the wording and the names in each message, and the exit codes.
-- That the limit is `--max-size` or else 20,000,000, and that `check` refuses the targets that
-  `generate` does.
+- That the limit is `--max-size` or else 20,000,000, and that `check` and `compare` refuse the
+  targets that `generate` does.
 - That targets which pass the check do finish, without a panic, and that memory goes by the number
   of events. Running out of it isn't tested.
 - Writing the events as JSON, and dividing them into a file for each date.
@@ -156,8 +211,12 @@ Only tested:
 - That a seed gives the same files again, and that the folder appears whole or not at all and
   replaces nothing, even with a crash, a failing disk or a second run.
 - That a run that's stopped leaves nothing else behind, and how soon it stops.
+- For `compare`: reading the export and `--as-of`, taking each column's figure from the counts (with
+  the percentages and `cumulative_cents`), and the report's wording and order. So it's also only
+  tested that the five tables, as they're written, match their own targets.
 
 `test/recount.py` shares no code with the program. It recounts the built program's files against the
 targets, and against every table and its header, for the example and 100 random sets of targets.
+`test/compare.py` plays a dashboard that makes each mistake, and checks whole reports in the same way.
 The scripts in `slow/` take minutes and gigabytes, so the gate doesn't run them. Run each in an empty
 folder, with the built program's path in `PROGRAM`.

@@ -54,3 +54,14 @@ for name in . "$PWD/current"; do
   expect_exit 3 sh -c 'cd current && "$PROGRAM" generate ../targets.json --out "$0"' "$name"
   expect_text err "can't be the current folder"
 done
+
+# This is README.md's example.
+examples="$(dirname "$0")/../examples"
+expect_exit 5 "$PROGRAM" compare "$examples/launch.json" spending "$examples/spending.csv"
+diff out - <<'TEXT'
+2027-01-04 D7 cents: expected 12491, got 12790
+2027-01-05 D1 payers: expected 12, got 11
+payers: 1 wrong, fits no known mistake
+cents: 1 wrong, fits duplicates counted
+Not compared: arpu
+TEXT
