@@ -85,8 +85,8 @@ fn generate(file: Path, folder: Path, limit: Limit) {
   Console.print("Wrote {describe(stated)}, in {lines} of events.")
 }
 
-// Returns whether anything differs. The export is read first, since inventing can take a while.
-fn compare(file: Path, layout: Layout, export_path: Path, as_of: time.Date?, limit: Limit) -> Bool {
+// Returns the exit code. The export is read first, since inventing can take a while.
+fn compare(file: Path, layout: Layout, export_path: Path, as_of: time.Date?, limit: Limit) -> u8 {
   claim never uses files except [files.read]
 
   stated = accept(io.read_text(file), limit)
@@ -94,7 +94,7 @@ fn compare(file: Path, layout: Layout, export_path: Path, as_of: time.Date?, lim
   loaded = tally.load(dataset.invent(stated).delivered, as_of?.day_number())
   found = comparison.compare(export, loaded)
   for line in wording.lines(found, export, stated.step_names) { Console.print(line) }
-  found.differs()
+  if found.differs() { 5 } else { 0 }
 }
 
 // A path keeps a last `/.`, and no folder can be made under that name. Any other `/.` is dropped.
@@ -117,15 +117,8 @@ fn run(command: Command, limit: Limit) -> u8 {
   match command {
     :check(file) => check(file.path(), limit)
     :generate(file, options) => generate(file.path(), folder_path(options.out.setting()), limit)
-    :compare(file, layout, export, options) => if compare(
-      file.path(),
-      layout,
-      export.path(),
-      options.as_of,
-      limit,
-    ) {
-      return 5
-    }
+    :compare(file, layout, export, options) =>
+      return compare(file.path(), layout, export.path(), options.as_of, limit)
   }
 
   0
