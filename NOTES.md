@@ -1,9 +1,7 @@
 # Notes
 
 ## Open questions about the spec
-- **Does a mistake fit if the export leaves out a row that only the mistake has?** `dated by arrival`
-  can put players on a date after the table's last. An export that stops at the table's last date
-  then lacks that row, which counts as blanks, so the mistake isn't named.
+None.
 
 ## Rules that must always hold
 1. Once I remove the duplicates, recounting the events gives exactly the players and cents that I
@@ -26,18 +24,26 @@
 12. The daily, retention, funnel, spending and cohorts tables, as `generate` writes them, always
     match their own targets.
 13. `compare` writes no file.
+14. No purchase in the event files is for less than `min_purchase_cents`.
+15. Targets that leave `min_purchase_cents` out, or set it to 1, give the same events and tables as
+    they did before there was such a field.
 
 ## Other rules that a user would notice
 - A return is play on exactly that UTC calendar day after the install date. There's no rolling
   retention, 24-hour window or local time zone.
 - Nobody plays on a day that isn't stated, so no curve is filled in between D1 and D7.
-- Spending is in one currency, with no refunds, and a purchase is any number of cents.
+- Spending is in one currency, with no refunds. A purchase is any number of cents from
+  `min_purchase_cents` up, so there's no price list.
 - A late upload is one batch: the rest of one player's day, which arrives on a later date. So there
   can be more late events than late uploads.
 - Targets are counts, and never percentages.
 - Retention may rise from one day to the next, since a player can skip days.
 - `returning.D0` may be stated, but has to equal `installs`.
-- A payer plays on the day of the purchase, and a purchase is at least one cent.
+- A payer plays on the day of the purchase.
+- A day's `cents` are contradictory if they're less than its `payers` times `min_purchase_cents`. The
+  message names that field only if it's above 1.
+- Each payer gets `min_purchase_cents`, and the rest of the day's cents are shared unevenly. A payer
+  buys more than once in a day only if their share covers that many purchases.
 - There can't be more late uploads than installs plus returning players, nor duplicates without an
   install. One event may be duplicated several times.
 - A misspelled or repeated name in the targets is refused. Only the first such mistake is reported.
@@ -78,3 +84,5 @@
 - With `duplicates counted`, a cohort's `installs` counts lines too, and its percentages are of that.
 - Whether a retention or spending row may be left out goes by the figures that it's compared with. So
   a mistake can fit an export that leaves out the rows which that mistake empties.
+- Any other row that the export leaves out counts as blanks for a mistake too, even a row that only
+  the mistake has.
