@@ -65,3 +65,21 @@ payers: 1 wrong, fits no known mistake
 cents: 1 wrong, fits duplicates counted
 Not compared: arpu
 TEXT
+
+# Checks the SHA-256 of the events and tables that some targets give.
+expect_digest() {
+  expect_exit 0 "$PROGRAM" generate "$1" --out pinned
+  cat pinned/events/* pinned/expected/* | sha256sum > digest
+  expect_text digest "$2"
+  rm -r pinned
+}
+
+# These digests are from before there was a lowest price. Few of tight.json's payers can buy twice.
+launch_digest=b72bb9426f469487acae4703e455e1599601320c985dd365cae5da32fae940bf
+tight_digest=c7bb384e1aeaa00b3a155ff079146ed4e6aa4c9022fb9775ae21d29b4bd2ed3b
+cat > tight.json <<'JSON'
+{"cohorts": {"2027-01-04": {"installs": 200, "returning": {"D1": 90, "D2": 50},
+  "spending": {"D0": {"payers": 150, "cents": 330}, "D1": {"payers": 40, "cents": 40}}}}}
+JSON
+expect_digest "$examples/launch.json" $launch_digest
+expect_digest tight.json $tight_digest
