@@ -6,7 +6,7 @@ fn play(edit rng: Rng, players: Int) -> List<Event> {
   var played = List<Event>()
   for player in 0..players {
     visits = [Visit { day: 0, cents: 0 }, Visit { day: 1, cents: if player == 0 { 99 } else { 0 } }]
-    played.append(history.invent(edit rng, u64(player), 2, visits))
+    played.append(history.invent(edit rng, u64(player), 2, visits, min_price: 1))
   }
 
   played

@@ -3,9 +3,10 @@ import random { Rng }
 import time { DayNumber }
 import ./events { Action, Event, day_of, ms_per_day }
 import ./runs
-import ./sessions { fewest_actions, steps_in }
+import ./sessions { fewest_actions, is_too_cheap, steps_in }
+import ./shares { can_be_spent }
 import ./sizes
-import ./targets { Cents }
+import ./targets { Cents, Price }
 
 // A day on which a player plays.
 pub data Visit { day: DayNumber, cents: Cents }
@@ -45,12 +46,19 @@ pub spec fn spent_on(history: [Event], day: Int) -> Int {
 }
 
 // The player installs on the first visit, and reaches the first `steps` steps of the tutorial.
-pub fn invent(edit rng: Rng, player: u64, steps: Size, visits: [Visit]) -> List<Event> {
+pub fn invent(
+  edit rng: Rng,
+  player: u64,
+  steps: Size,
+  visits: [Visit],
+  min_price: Price,
+) -> List<Event> {
   proved require visits.size > 0 and every i in 1..visits.size { visits[i - 1].day < visits[i].day }
+  proved require every visit in visits { can_be_spent(visit.cents, min_price) }
   claim result.size > 0 and day_of(result[0].at) == visits[0].day
   claim is_in_time_order(result) and installs_first(result)
   claim is_numbered(result, player)
-  claim every event in result { event.action != :purchase(0) }
+  claim every event in result { not is_too_cheap(event.action, min_price) }
   claim steps_reached(result) == range_list(0, steps)
   claim every day: Int { plays_on(result, day) == comes_on(visits, day) }
   claim every day: Int { spent_on(result, day) == planned_cents(visits, day) }
@@ -70,7 +78,7 @@ pub fn invent(edit rng: Rng, player: u64, steps: Size, visits: [Visit]) -> List<
     // Now and then, someone who will be back leaves the rest of the tutorial until then.
     breaks_off = i < visits.size - 1 and rng.below(6) == 0
     reached = if breaks_off { rng.between(done, steps) } else { steps }
-    actions = sessions.script(edit rng, i == 0, done, reached, visit.cents)
+    actions = sessions.script(edit rng, i == 0, done, reached, visit.cents, min_price)
     session = history.last().map(event => event.session + 1) else 1
     today = schedule(edit rng, actions, visit.day, player, history.size + 1, session)
     history.append(today)

@@ -9,7 +9,7 @@ const visits = [
 
 test "events and sessions are numbered from 1, across days" (seed: Int) {
   var rng = random.new(seed)
-  history = invent(edit rng, 7, 3, visits)
+  history = invent(edit rng, 7, 3, visits, min_price: 1)
   for i, event in history {
     expect event.player == 7 and event.number == i + 1
     expect event.session == max(1, history[..i + 1].count(past => past.action is :session_start))
@@ -20,7 +20,7 @@ test "events and sessions are numbered from 1, across days" (seed: Int) {
 
 test "some players finish the tutorial on a later day" {
   var rng = random.new(1)
-  histories = List.filled_by(200, _ => invent(edit rng, 7, 3, visits))
+  histories = List.filled_by(200, _ => invent(edit rng, 7, 3, visits, min_price: 1))
   finished_later = histories.count(history => {
     history.any(event => event.action is :tutorial_step(2) and day_of(event.at) >= 0)
   })

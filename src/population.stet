@@ -120,7 +120,7 @@ fn invent_player(
   claim is_lifelike(result, cohort) and follows(result, plan.steps[player], plan.visits[player])
   claim is_numbered(result, id)
 
-  history.invent(edit rng, id, plan.steps[player], plan.visits[player])
+  history.invent(edit rng, id, plan.steps[player], plan.visits[player], min_price: 1)
 }
 
 // The player does just what the roster says.

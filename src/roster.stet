@@ -185,7 +185,10 @@ fn draw_day(edit rng: Rng, day: Day, payers: [Bool]) -> Attendance {
   claim every player in 0..payers.size { (result.cents[player] > 0) == payers[player] }
 
   others = choose(edit rng, everyone_but(payers), day.players - day.payers)
-  Attendance { plays: join(payers, others), cents: shares.deal(edit rng, day.cents, payers) }
+  Attendance {
+    plays: join(payers, others),
+    cents: shares.deal(edit rng, day.cents, payers, min_price: 1),
+  }
 }
 
 // Targets are never wrongly refused: if any players at all add up to them, they're consistent.

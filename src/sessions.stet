@@ -1,9 +1,9 @@
 // Invents one player's day: a few sessions, and the time of everything in them.
 import random { Rng }
 import ./events { Action, ms_per_day }
-import ./shares
+import ./shares { can_be_spent }
 import ./sizes
-import ./targets { Cents }
+import ./targets { Cents, Price }
 
 const session_counts: [Size; 6] = [1, 1, 1, 2, 2, 3]
 
@@ -17,6 +17,10 @@ pub spec fn steps_in(actions: [Action]) -> [Int] { actions.filter_map(action => 
 // Any day of play has a session's start and its end, and a purchase if anything is spent.
 pub spec fn fewest_actions(cents: Int) -> Int { 2 + Int(cents > 0) }
 
+pub spec fn is_too_cheap(action: Action, min_price: Int) -> Bool {
+  action is :purchase(cents) and cents < min_price
+}
+
 // Lists a day's actions. They pass the steps in `first_step..end_step`, and spend `cents`.
 pub fn script(
   edit rng: Rng,
@@ -24,29 +28,32 @@ pub fn script(
   first_step: Size,
   end_step: Size,
   cents: Cents,
+  min_price: Price,
 ) -> List<Action> {
-  proved require first_step <= end_step
+  proved require first_step <= end_step and can_be_spent(cents, min_price)
   claim result.size > 0
   claim every i, action in result { (action is :install) == (installs and i == 0) }
   claim steps_in(result) == range_list(first_step, end_step)
   claim result.sum(action => action.cents()) == cents
-  claim every action in result { action != :purchase(0) }
+  claim every action in result { not is_too_cheap(action, min_price) }
   claim sizes.is_near(result.size, Int(installs) + end_step - first_step + fewest_actions(cents))
 
   var actions: List<Action> = if installs { [:install, :session_start] } else { [:session_start] }
   for step in first_step..end_step { actions.push(:tutorial_step(step)) }
-  actions + free_play(edit rng, cents)
+  actions + free_play(edit rng, cents, min_price)
 }
 
 // Ends the open session, and may add others. The day's purchases are spread over them.
-fn free_play(edit rng: Rng, cents: Cents) -> List<Action> {
-  claim every action in result { action is not :install | :tutorial_step(_) | :purchase(0) }
+fn free_play(edit rng: Rng, cents: Cents, min_price: Price) -> List<Action> {
+  proved require can_be_spent(cents, min_price)
+  claim every action in result { action is not :install | :tutorial_step(_) }
+  claim every action in result { not is_too_cheap(action, min_price) }
   claim result.sum(action => action.cents()) == cents
   claim sizes.is_near(1 + result.size, fewest_actions(cents))
 
   session_count = session_counts[rng.below(session_counts.size)]
-  purchase_count = min(cents, rng.between(1, session_count))
-  prices = shares.split(edit rng, cents, purchase_count)
+  purchase_count = min(cents / min_price, rng.between(1, session_count))
+  prices = shares.split(edit rng, cents, purchase_count, min_price)
 
   var actions = List<Action>()
   for session in 0..session_count {

@@ -4,6 +4,7 @@ import time
 // A player's id is made from a 32-bit position in the cohort, which is more than memory can hold.
 pub type Count = Int where 0 <= it <= 4_294_967_295
 pub type Cents = Int where it >= 0
+pub type Price = Int where it >= 1  // in cents
 pub type DaysLate = Int where it >= 1
 
 pub data Targets { seed: Int, step_names: List<Text>, cohorts: List<Cohort>, noise: Noise }
