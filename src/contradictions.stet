@@ -1,5 +1,5 @@
 // Finds the targets that no players could meet.
-import ./targets { Cohort, Day, Targets }
+import ./targets { Cohort, Day, Price, Targets }
 
 pub data Contradictory { messages: List<Text> }
 
@@ -23,26 +23,26 @@ type DayConflict =
   | payers_without_cents
   | cents_without_payers
 
-pub spec fn is_consistent(cohort: Cohort) -> Bool {
+pub spec fn is_consistent(cohort: Cohort, min_price: Int) -> Bool {
   steps_shrink(cohort)
     and (every day in cohort.days {
-      is_consistent_day(day, cohort.installs) and fits_payers(day, cohort)
+      is_consistent_day(day, cohort.installs, min_price) and fits_payers(day, cohort)
     })
     and if cohort.payers is some(payers) {
       payers <= cohort.installs and payers <= cohort.days.sum(day => day.payers)
     }
 }
 
-spec fn steps_shrink(cohort: Cohort) -> Bool {
+pub spec fn steps_shrink(cohort: Cohort) -> Bool {
   every i, step in cohort.steps {
     step.players <= if i == 0 { cohort.installs } else { cohort.steps[i - 1].players }
   }
 }
 
-pub spec fn is_consistent_day(day: Day, installs: Int) -> Bool {
+pub spec fn is_consistent_day(day: Day, installs: Int, min_price: Int) -> Bool {
   day.payers <= day.players <= installs
     and (day.age > 0 or day.players == installs)
-    and day.payers <= day.cents
+    and day.payers * min_price <= day.cents
     and (day.payers > 0 or day.cents == 0)
 }
 
@@ -57,14 +57,14 @@ spec fn noise_fits(stated: Targets) -> Bool {
 }
 
 pub spec fn can_be_met(stated: Targets) -> Bool {
-  noise_fits(stated) and every cohort in stated.cohorts { is_consistent(cohort) }
+  noise_fits(stated) and every cohort in stated.cohorts { is_consistent(cohort, stated.min_price) }
 }
 
 // The figures that the contradiction names do disagree, whatever the other figures are.
 spec fn is_real(contradiction: Contradiction, stated: Targets) -> Bool {
   match contradiction {
     :in_cohort(i, conflict) =>
-      i < stated.cohorts.size and is_real_conflict(conflict, stated.cohorts[i])
+      i < stated.cohorts.size and is_real_conflict(conflict, stated.cohorts[i], stated.min_price)
     :nothing_to_duplicate => stated.noise.duplicates > 0
       and every cohort in stated.cohorts { cohort.installs == 0 }
     :too_many_late_uploads =>
@@ -72,25 +72,26 @@ spec fn is_real(contradiction: Contradiction, stated: Targets) -> Bool {
   }
 }
 
-spec fn is_real_conflict(conflict: Conflict, cohort: Cohort) -> Bool {
+spec fn is_real_conflict(conflict: Conflict, cohort: Cohort, min_price: Int) -> Bool {
   match conflict {
     :step_grows(i) => i < cohort.steps.size
       and cohort.steps[i].players
         > if i == 0 { cohort.installs } else { cohort.steps[i - 1].players }
-    :on_day(i, on_day) => i < cohort.days.size and is_real_on(cohort.days[i], on_day, cohort)
+    :on_day(i, on_day) =>
+      i < cohort.days.size and is_real_on(cohort.days[i], on_day, cohort, min_price)
     :payers_above_installs => cohort.payers is some(payers) and payers > cohort.installs
     :payers_above_daily_sum =>
       cohort.payers is some(payers) and payers > cohort.days.sum(day => day.payers)
   }
 }
 
-spec fn is_real_on(day: Day, conflict: DayConflict, cohort: Cohort) -> Bool {
+spec fn is_real_on(day: Day, conflict: DayConflict, cohort: Cohort, min_price: Int) -> Bool {
   match conflict {
     :install_day_differs => day.age == 0 and day.players != cohort.installs
     :players_above_installs => day.age > 0 and day.players > cohort.installs
     :payers_above_players => day.payers > day.players
     :payers_above_cohort => not fits_payers(day, cohort)
-    :payers_without_cents => day.payers > day.cents
+    :payers_without_cents => day.payers * min_price > day.cents
     :cents_without_payers => day.payers == 0 and day.cents > 0
   }
 }
@@ -115,7 +116,8 @@ fn find_all(stated: Targets) -> List<Contradiction> {
 
   var found = List<Contradiction>()
   for i, cohort in stated.cohorts {
-    invariant found.is_empty() == every past in stated.cohorts[..i] { is_consistent(past) }
+    invariant found.is_empty()
+      == every past in stated.cohorts[..i] { is_consistent(past, stated.min_price) }
     invariant every each in found {
       each is :in_cohort(at, _) and at < i and is_real(each, stated)
     }
@@ -126,7 +128,8 @@ fn find_all(stated: Targets) -> List<Contradiction> {
 
     invariant found.all_distinct(each => each)
 
-    found.append(conflicts(cohort).map(conflict => Contradiction.in_cohort(i, conflict)))
+    in_cohort = conflicts(cohort, stated.min_price)
+    found.append(in_cohort.map(conflict => Contradiction.in_cohort(i, conflict)))
   }
 
   if stated.noise.duplicates > 0 and stated.players() == 0 { found.push(:nothing_to_duplicate) }
@@ -134,19 +137,22 @@ fn find_all(stated: Targets) -> List<Contradiction> {
   found
 }
 
-fn conflicts(cohort: Cohort) -> List<Conflict> {
-  claim result.is_empty() == is_consistent(cohort)
-  claim every each: Conflict { result.has(each) == is_real_conflict(each, cohort) }
+fn conflicts(cohort: Cohort, min_price: Price) -> List<Conflict> {
+  claim result.is_empty() == is_consistent(cohort, min_price)
+  claim every each: Conflict {
+    result.has(each) == is_real_conflict(each, cohort, min_price)
+  }
+
   claim result.all_distinct(each => each)
 
   var found = List<Conflict>()
   for i, step in cohort.steps {
     invariant every each in found {
-      each is :step_grows(at) and at < i and is_real_conflict(each, cohort)
+      each is :step_grows(at) and at < i and is_real_conflict(each, cohort, min_price)
     }
 
     invariant every at in 0..i {
-      if is_real_conflict(:step_grows(at), cohort) { found.has(:step_grows(at)) }
+      if is_real_conflict(:step_grows(at), cohort, min_price) { found.has(:step_grows(at)) }
     }
 
     invariant found.all_distinct(each => each)
@@ -158,25 +164,29 @@ fn conflicts(cohort: Cohort) -> List<Conflict> {
   for i, day in cohort.days {
     invariant every each in found {
       (each is :step_grows(_) or (each is :on_day(at, _) and at < i))
-        and is_real_conflict(each, cohort)
+        and is_real_conflict(each, cohort, min_price)
     }
 
     invariant every at in 0..cohort.steps.size {
-      if is_real_conflict(:step_grows(at), cohort) { found.has(:step_grows(at)) }
+      if is_real_conflict(:step_grows(at), cohort, min_price) { found.has(:step_grows(at)) }
     }
 
     invariant every each: Conflict {
-      if each is :on_day(at, _) and at < i and is_real_conflict(each, cohort) { found.has(each) }
+      if each is :on_day(at, _) and at < i and is_real_conflict(each, cohort, min_price) {
+        found.has(each)
+      }
     }
 
     invariant found.is_empty()
       == (steps_shrink(cohort) and every past in cohort.days[..i] {
-        is_consistent_day(past, cohort.installs) and fits_payers(past, cohort)
+        is_consistent_day(past, cohort.installs, min_price) and fits_payers(past, cohort)
       })
 
     invariant found.all_distinct(each => each)
 
-    found.append(day_conflicts(cohort, day).map(conflict => Conflict.on_day(i, conflict)))
+    found.append(
+      day_conflicts(cohort, day, min_price).map(conflict => Conflict.on_day(i, conflict))
+    )
   }
 
   if cohort.payers is some(payers) {
@@ -187,9 +197,10 @@ fn conflicts(cohort: Cohort) -> List<Conflict> {
   found
 }
 
-fn day_conflicts(cohort: Cohort, day: Day) -> List<DayConflict> {
-  claim result.is_empty() == (is_consistent_day(day, cohort.installs) and fits_payers(day, cohort))
-  claim every each: DayConflict { result.has(each) == is_real_on(day, each, cohort) }
+fn day_conflicts(cohort: Cohort, day: Day, min_price: Price) -> List<DayConflict> {
+  claim result.is_empty()
+    == (is_consistent_day(day, cohort.installs, min_price) and fits_payers(day, cohort))
+  claim every each: DayConflict { result.has(each) == is_real_on(day, each, cohort, min_price) }
   claim result.all_distinct(each => each)
 
   var found = List<DayConflict>()
@@ -197,7 +208,9 @@ fn day_conflicts(cohort: Cohort, day: Day) -> List<DayConflict> {
   if day.age > 0 and day.players > cohort.installs { found.push(:players_above_installs) }
   if day.payers > day.players { found.push(:payers_above_players) }
   if cohort.payers is some(payers) and day.payers > payers { found.push(:payers_above_cohort) }
-  if day.payers > day.cents { found.push(:payers_without_cents) }
+
+  // This divides, since the payers times the price may not fit in an Int.
+  if day.payers > day.cents / min_price { found.push(:payers_without_cents) }
   if day.payers == 0 and day.cents > 0 { found.push(:cents_without_payers) }
   found
 }
@@ -205,7 +218,7 @@ fn day_conflicts(cohort: Cohort, day: Day) -> List<DayConflict> {
 // Names the figures on both sides of a contradiction, as they're spelled in the targets file.
 fn describe(stated: Targets, contradiction: Contradiction) -> Text {
   match contradiction {
-    :in_cohort(i, conflict) => describe_conflict(stated.cohorts[i], conflict)
+    :in_cohort(i, conflict) => describe_conflict(stated.cohorts[i], conflict, stated.min_price)
     :nothing_to_duplicate =>
       "duplicates ({stated.noise.duplicates}) has nothing to copy, as there are no installs"
     :too_many_late_uploads =>
@@ -214,13 +227,13 @@ fn describe(stated: Targets, contradiction: Contradiction) -> Text {
   }
 }
 
-fn describe_conflict(cohort: Cohort, conflict: Conflict) -> Text {
+fn describe_conflict(cohort: Cohort, conflict: Conflict, min_price: Price) -> Text {
   installs = "installs ({cohort.installs})"
   reason = match conflict {
     :step_grows(0) => "{step_figure(cohort, 0)} is more than {installs}"
     :step_grows(i) =>
       "{step_figure(cohort, i)} is more than the step before it, {step_figure(cohort, i - 1)}"
-    :on_day(i, day_conflict) => describe_day(cohort, cohort.days[i], day_conflict)
+    :on_day(i, day_conflict) => describe_day(cohort, cohort.days[i], day_conflict, min_price)
     :payers_above_installs => "{payers_figure(cohort)} is more than {installs}"
     :payers_above_daily_sum => {
       daily_sum = cohort.days.sum(day => day.payers)
@@ -231,7 +244,7 @@ fn describe_conflict(cohort: Cohort, conflict: Conflict) -> Text {
   "cohorts.{cohort.date}: {reason}"
 }
 
-fn describe_day(cohort: Cohort, day: Day, conflict: DayConflict) -> Text {
+fn describe_day(cohort: Cohort, day: Day, conflict: DayConflict, min_price: Price) -> Text {
   installs = "installs ({cohort.installs})"
   returning = "returning.D{day.age} ({day.players})"
   payers = "spending.D{day.age}.payers ({day.payers})"
@@ -244,7 +257,10 @@ fn describe_day(cohort: Cohort, day: Day, conflict: DayConflict) -> Text {
       "{payers} is more than {players}, but only those who play can pay"
     }
     :payers_above_cohort => "{payers} is more than the whole cohort's {payers_figure(cohort)}"
-    :payers_without_cents => "{payers} is more than {cents}, but a payer spends at least a cent"
+    :payers_without_cents if min_price == 1 =>
+      "{payers} is more than {cents}, but a payer spends at least a cent"
+    :payers_without_cents =>
+      "{cents} is too little for {payers}, as each spends at least min_purchase_cents ({min_price})"
     :cents_without_payers => "{cents} can't be spent by {payers}"
   }
 }

@@ -55,6 +55,32 @@ test "payers need cents, and cents need payers" {
     == ["spending.D0.cents (1) can't be spent by spending.D0.payers (0)"]
 }
 
+// Returns what's reported for a day's spending, under a lowest price.
+fn of_spending(payers: Int, cents: Int, min_price: Int) -> List<Text> {
+  reported("""
+    \{"min_purchase_cents": {min_price}, "cohorts": \{"2027-01-04": \{"installs": 10,
+    "spending": \{"D0": \{"payers": {payers}, "cents": {cents}}}}}}
+    """)
+}
+
+test "each payer needs the lowest price" {
+  expect of_spending(3, 297, min_price: 99).is_empty()
+  expect of_spending(0, 0, min_price: 99).is_empty()
+  expect of_spending(3, 296, min_price: 99) == [
+    "cohorts.2027-01-04: spending.D0.cents (296) is too little for spending.D0.payers (3), "
+      + "as each spends at least min_purchase_cents (99)",
+  ]
+  expect of_spending(3, 2, min_price: 99).size == 1
+  expect of_spending(0, 50, min_price: 99) == of_spending(0, 50, min_price: 1)
+}
+
+test "the payers times the lowest price may pass 64 bits" {
+  most = Int.max_value()
+  expect of_spending(1, most, min_price: most).is_empty()
+  expect of_spending(2, most, min_price: most).size == 1
+  expect of_spending(4, most, min_price: 1 << 62).size == 1
+}
+
 test "a cohort's payers have to fit its days' payers" {
   expect of_ten(`"payers": 2, "spending": {"D0": {"payers": 3, "cents": 9}}`)
     == ["spending.D0.payers (3) is more than the whole cohort's payers (2)"]

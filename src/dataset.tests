@@ -53,6 +53,7 @@ test "neither noise nor another cohort changes what a player does" (
     seed,
     step_names: ["step0", "step1", "step2"],
     cohorts: [samples.cohort_of(people, "2027-01-04", true)],
+    min_price: 1,
     noise: Noise { duplicates: 0, late_uploads: 0, max_days_late: 1 },
   }
 
@@ -93,7 +94,7 @@ fn one_keen_player(cohort_count: Int, installs: Int, day_count: Int, step_count:
   })
 
   noise = Noise { duplicates: installs, late_uploads: installs, max_days_late: day_count }
-  Targets { seed: 1, step_names, cohorts, noise }
+  Targets { seed: 1, step_names, cohorts, min_price: 1, noise }
 }
 
 // A table with a cell for each player and day, or each player and step, would far exceed this.

@@ -439,3 +439,78 @@ test "the tables match their own targets, whatever a step is called" with scenar
     }
   })
 }
+
+const launch = `{"seed":7,"tutorial_steps":["move","first_battle","finish"],"cohorts":{`
+  + `"2027-01-04":{"installs":1000,"returning":{"D1":410,"D2":300,"D7":150},`
+  + `"tutorial":{"move":950,"first_battle":800,"finish":620},"spending":{`
+  + `"D0":{"payers":18,"cents":8982},"D7":{"payers":9,"cents":12491}},"payers":22},`
+  + `"2027-01-05":{"installs":800,"returning":{"D1":300,"D7":96},`
+  + `"tutorial":{"move":770,"first_battle":600,"finish":480},`
+  + `"spending":{"D1":{"payers":12,"cents":5988}}}},`
+  + `"duplicates":120,"late_uploads":60,"max_days_late":3}`
+
+fn priced(source: Str, min_price: Str) -> Text {
+  "\{\"min_purchase_cents\":{min_price},{source.trim_prefix("\{")}"
+}
+
+test "a lowest price leaves the totals alone, and adds nothing to the size" with scenarios {
+  with_targets(priced(launch, "99"), () => {
+    expect run_command("check targets.json")
+      == reported(0, ["The targets can be met, with 1,800 players and 27,461 cents."])
+
+    write_file("ten.json", priced(`{"cohorts":{"2027-01-04":{"installs":10}}}`, "99"))
+    expect run_command("check ten.json --max-size 30")
+      == reported(0, ["The targets can be met, with 10 players and 0 cents."])
+  })
+}
+
+test "a lowest price of one cent gives as many lines as ever" with scenarios {
+  with_targets(priced(launch, "1"), () => {
+    expect run_command("generate targets.json --out run")
+      == reported(0, ["Wrote 1,800 players and 27,461 cents, in 16,429 lines of events."])
+  })
+}
+
+test "a lowest price that's malformed or can't be met is refused by name" with scenarios {
+  (min_price, exit_code) = each(("0", 2), ("0.99", 2), ("500", 1))
+  with_targets(priced(small, min_price), () => {
+    refused = run_command("check targets.json")
+    expect refused.exit_code == exit_code and refused.stdout == ""
+    expect refused.stderr.contains("min_purchase_cents")
+    expect compared("daily", ["date,cents"]) == refused
+    expect run_command("generate targets.json --out o") == refused
+    expect read_file("o/targets.json") is none
+  })
+}
+
+test "payers with little over the lowest price buy once each" with scenarios {
+  source = `{"cohorts":{"2027-01-04":{"installs":100,"returning":{"D1":50},`
+    + `"spending":{"D0":{"payers":40,"cents":4000},"D1":{"payers":20,"cents":2050}}},`
+    + `"2027-01-05":{"installs":60,"spending":{"D0":{"payers":30,"cents":3000}}}}}`
+  with_targets(priced(source, "99"), () => {
+    expect compared("spending", [
+      "install_date,day,payers,purchases,cents",
+      "2027-01-04,0,40,40,4000",
+      "2027-01-04,1,20,20,2050",
+      "2027-01-05,0,30,30,3000",
+    ])
+      == reported(0, [
+        "payers: matches",
+        "purchases: matches",
+        "cents: matches",
+        "Not ruled out: duplicates counted, late events dropped, dated by arrival",
+      ])
+  })
+}
+
+test "compare finds a duplicated purchase under a lowest price" with scenarios {
+  source = `{"cohorts":{"2027-01-04":{"installs":50,`
+    + `"spending":{"D0":{"payers":30,"cents":15000}}}},"duplicates":1}`
+  with_targets(priced(source, "499"), () => {
+    expect compared("daily", ["date,payers,purchases", "2027-01-04,30,31"]) == reported(5, [
+      "2027-01-04 purchases: expected 30, got 31",
+      "payers: matches",
+      "purchases: 1 wrong, fits duplicates counted",
+    ])
+  })
+}

@@ -13,12 +13,12 @@ import ./ids
 import ./promises {
   are_possible, have_own_ids, is_stated, meets_targets, recounts_to, shown, shown_at,
 }
-import ./roster { Roster, has_paid, meets, meets_day }
+import ./roster { Roster, cover_the_price, has_paid, meets, meets_day }
 import ./sizes { cohort_size, is_near }
-import ./targets { Cohort, Count, Day, Targets, falls_on }
+import ./targets { Cohort, Count, Day, Price, Targets, falls_on }
 
 pub fn invent_all(stated: Targets) -> List<Event> {
-  proved require every cohort in stated.cohorts { is_consistent(cohort) }
+  proved require every cohort in stated.cohorts { is_consistent(cohort, stated.min_price) }
   claim meets_targets(result, stated)
   claim are_possible(result) and have_own_ids(result) and is_player_by_player(result)
   claim is_near(result.size, stated.cohorts.sum(cohort => cohort_size(cohort)))
@@ -28,7 +28,7 @@ pub fn invent_all(stated: Targets) -> List<Event> {
     invariant is_invented(played, stated.seed, stated.cohorts[..i])
 
     spec before = played
-    lives = invent(stated.seed, cohort)
+    lives = invent(stated.seed, cohort, stated.min_price)
     for n, life in lives {
       invariant played == before + joined(lives[..n])
 
@@ -41,9 +41,10 @@ pub fn invent_all(stated: Targets) -> List<Event> {
   played
 }
 
-// A cohort depends only on the seed and its own targets, so changing another leaves it as it was.
-fn invent(seed: Int, cohort: Cohort) -> List<List<Event>> {
-  proved require is_consistent(cohort)
+// A cohort depends only on the seed, the lowest price and its own targets, so changing another
+// leaves it as it was.
+fn invent(seed: Int, cohort: Cohort, min_price: Price) -> List<List<Event>> {
+  proved require is_consistent(cohort, min_price)
   claim result.size == cohort.installs and every life in result { is_lifelike(life, cohort) }
   claim every i, life in result {
     is_numbered(life, ids.player(seed, cohort.date.day_number(), i))
@@ -53,7 +54,7 @@ fn invent(seed: Int, cohort: Cohort) -> List<List<Event>> {
   claim is_near(joined(result).size, cohort_size(cohort))
 
   var rng = random.stream(seed, cohort.date.day_number())
-  plan = roster.draw(edit rng, cohort)
+  plan = roster.draw(edit rng, cohort, min_price)
   var lives = List<List<Event>>()
   for player in 0..cohort.installs {
     // The roster already has the right totals, so each history only has to follow its part of it.
@@ -61,7 +62,7 @@ fn invent(seed: Int, cohort: Cohort) -> List<List<Event>> {
       and every i, life in lives { follows(life, plan.steps[i], plan.visits[i]) }
 
     id = ids.player(seed, cohort.date.day_number(), player)
-    lives.push(invent_player(edit rng, id, plan, cohort, player))
+    lives.push(invent_player(edit rng, id, plan, cohort, player, min_price))
   }
 
   proof following_adds_up(lives, plan, cohort)
@@ -115,12 +116,14 @@ fn invent_player(
   plan: Roster,
   cohort: Cohort,
   player: Count,
+  min_price: Price,
 ) -> List<Event> {
   proved require meets(plan, cohort) and player < cohort.installs
+  proved require cover_the_price(plan.visits, min_price)
   claim is_lifelike(result, cohort) and follows(result, plan.steps[player], plan.visits[player])
   claim is_numbered(result, id)
 
-  history.invent(edit rng, id, plan.steps[player], plan.visits[player], min_price: 1)
+  history.invent(edit rng, id, plan.steps[player], plan.visits[player], min_price)
 }
 
 // The player does just what the roster says.

@@ -3,13 +3,13 @@ part proofs/roster, proofs/roster_size
 
 import random { Rng }
 import time { DayNumber }
-import ./contradictions { is_consistent, is_consistent_day }
+import ./contradictions { is_consistent, is_consistent_day, steps_shrink }
 import ./groups { choose, everyone_but, headcount, is_within, join }
 import ./history { Visit, comes_on, fewest_events, planned_cents }
 import ./sessions { fewest_actions }
-import ./shares
+import ./shares { can_be_spent }
 import ./sizes { cohort_size }
-import ./targets { Cents, Cohort, Count, Day, Step, falls_on }
+import ./targets { Cents, Cohort, Count, Day, Price, Step, falls_on }
 
 // For each player, this has how many steps they reach, and the days on which they play.
 pub data Roster { steps: List<Size>, visits: List<List<Visit>> }
@@ -60,16 +60,23 @@ pub spec fn has_paid(own: [Visit], cohort: Cohort, days: [Day]) -> Bool {
   any day in days { planned_cents(own, falls_on(cohort, day)) > 0 }
 }
 
-pub fn draw(edit rng: Rng, cohort: Cohort) -> Roster {
-  proved require is_consistent(cohort)
-  claim meets(result, cohort)
+// Whoever pays on a day spends enough for a purchase.
+pub spec fn cover_the_price(visits: [List<Visit>], min_price: Int) -> Bool {
+  every own in visits {
+    every visit in own { can_be_spent(visit.cents, min_price) }
+  }
+}
+
+pub fn draw(edit rng: Rng, cohort: Cohort, min_price: Price) -> Roster {
+  proved require is_consistent(cohort, min_price)
+  claim meets(result, cohort) and cover_the_price(result.visits, min_price)
 
   steps = draw_steps(edit rng, cohort)
-  Roster { steps, visits: draw_days(edit rng, cohort) }
+  Roster { steps, visits: draw_days(edit rng, cohort, min_price) }
 }
 
 fn draw_steps(edit rng: Rng, cohort: Cohort) -> List<Size> {
-  proved require is_consistent(cohort)
+  proved require steps_shrink(cohort)
   claim meets_steps(result, cohort)
 
   var steps: List<Size> = List.filled(cohort.installs, 0)
@@ -99,9 +106,9 @@ fn advance(edit steps: [Size], group: [Bool]) {
   }
 }
 
-fn draw_days(edit rng: Rng, cohort: Cohort) -> List<List<Visit>> {
-  proved require is_consistent(cohort)
-  claim meets_days(result, cohort)
+fn draw_days(edit rng: Rng, cohort: Cohort, min_price: Price) -> List<List<Visit>> {
+  proved require is_consistent(cohort, min_price)
+  claim meets_days(result, cohort) and cover_the_price(result, min_price)
 
   goal = payer_goal(cohort)
   var visits = List.filled(cohort.installs, List<Visit>())
@@ -113,13 +120,14 @@ fn draw_days(edit rng: Rng, cohort: Cohort) -> List<List<Visit>> {
       paid[player] == has_paid(own, cohort, cohort.days[..i])
     }
 
+    invariant cover_the_price(visits, min_price)
     invariant places_left == cohort.days[i..].sum(later => later.payers)
     invariant 0 <= goal - headcount(paid) <= places_left
 
     first_time = first_time_payers(day.payers, headcount(paid), goal, places_left)
     newcomers = choose(edit rng, everyone_but(paid), first_time)
     regulars = choose(edit rng, paid, day.payers - first_time)
-    today = draw_day(edit rng, day, join(newcomers, regulars))
+    today = draw_day(edit rng, day, join(newcomers, regulars), min_price)
     spec before = visits
     add_visits(edit visits, cohort.date.day_number() + day.age, today)
     proof one_more_day(before, visits, today, cohort, i)
@@ -143,7 +151,7 @@ fn add_visits(edit visits: [List<Visit>], day: DayNumber, today: Attendance) {
 // Returns how many different players are to pay. If that isn't stated, it's halfway between the
 // fewest and the most that the days allow.
 fn payer_goal(cohort: Cohort) -> Count {
-  proved require is_consistent(cohort)
+  proved require is_consistent(cohort, min_price: 1)
   claim result <= cohort.installs and result <= cohort.days.sum(day => day.payers)
   claim every day in cohort.days { day.payers <= result }
   claim if cohort.payers is some(payers) { result == payers }
@@ -178,26 +186,25 @@ spec fn attends(today: Attendance, target: Day, installs: Int) -> Bool {
     }
 }
 
-fn draw_day(edit rng: Rng, day: Day, payers: [Bool]) -> Attendance {
-  proved require is_consistent_day(day, payers.size)
+fn draw_day(edit rng: Rng, day: Day, payers: [Bool], min_price: Price) -> Attendance {
+  proved require is_consistent_day(day, payers.size, min_price)
   proved require headcount(payers) == day.payers
   claim attends(result, day, payers.size)
   claim every player in 0..payers.size { (result.cents[player] > 0) == payers[player] }
+  claim every cents in result.cents { can_be_spent(cents, min_price) }
 
   others = choose(edit rng, everyone_but(payers), day.players - day.payers)
-  Attendance {
-    plays: join(payers, others),
-    cents: shares.deal(edit rng, day.cents, payers, min_price: 1),
-  }
+  cents = shares.deal(edit rng, day.cents, payers, min_price)
+  Attendance { plays: join(payers, others), cents }
 }
 
 // Targets are never wrongly refused: if any players at all add up to them, they're consistent.
-pub proof fn what_can_be_met_is_consistent(roster: Roster, cohort: Cohort) {
-  require meets(roster, cohort)
-  claim is_consistent(cohort)
+pub proof fn what_can_be_met_is_consistent(roster: Roster, cohort: Cohort, min_price: Price) {
+  require meets(roster, cohort) and cover_the_price(roster.visits, min_price)
+  claim is_consistent(cohort, min_price)
 
-  prove every day in cohort.days { is_consistent_day(day, cohort.installs) } by {
-    met_day_is_consistent(roster.visits, cohort, day)
+  prove every day in cohort.days { is_consistent_day(day, cohort.installs, min_price) } by {
+    met_day_is_consistent(roster.visits, cohort, day, min_price)
   }
 
   payers_within_daily_sum(roster.visits, cohort, cohort.days)

@@ -9,7 +9,7 @@ pub type Steps = Int where 0 <= it <= step_count
 pub type Activity = away | plays | pays(u16)
 pub data Person { steps: Steps, days: [Activity; day_count] }
 
-fn Activity.cents(self) -> Int {
+pub fn Activity.cents(self) -> Int {
   if self is :pays(cents) { cents } else { 0 }
 }
 

@@ -41,6 +41,7 @@ fn sample_table(name: Str) -> Text {
   stated = Targets {
     seed: 1,
     step_names: ["move", "finish"],
+    min_price: 1,
     cohorts: [
       Cohort {
         date,

@@ -7,7 +7,13 @@ pub type Cents = Int where it >= 0
 pub type Price = Int where it >= 1  // in cents
 pub type DaysLate = Int where it >= 1
 
-pub data Targets { seed: Int, step_names: List<Text>, cohorts: List<Cohort>, noise: Noise }
+pub data Targets {
+  seed: Int,
+  step_names: List<Text>,
+  cohorts: List<Cohort>,
+  min_price: Price,  // No purchase is for less.
+  noise: Noise,
+}
   where every i in 1..cohorts.size {
     cohorts[i - 1].date.day_number() < cohorts[i].date.day_number()
   }

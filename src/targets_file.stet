@@ -2,7 +2,7 @@
 // disagree with each other just as they were stated.
 import json { Json }
 import time
-import ./targets { Cents, Cohort, Count, Day, DaysLate, Noise, Step, Targets }
+import ./targets { Cents, Cohort, Count, Day, DaysLate, Noise, Price, Step, Targets }
 
 pub data Malformed { message: Text }
 
@@ -10,6 +10,7 @@ data StatedTargets is Json {
   seed: Int = 1,
   tutorial_steps: StepNames = [],
   cohorts: Map<time.Date, StatedCohort>,
+  min_purchase_cents: Price = 1,
   duplicates: Count = 0,
   late_uploads: Count = 0,
   max_days_late: DaysLate = 3,
@@ -68,7 +69,7 @@ pub fn parse(source: Str) -> Targets uses nothing {
 
   StatedTargets { seed, duplicates, late_uploads, max_days_late, .. } = stated
   noise = Noise { duplicates, late_uploads, max_days_late }
-  Targets { seed, step_names: names.keys(), cohorts, noise }
+  Targets { seed, step_names: names.keys(), cohorts, min_price: stated.min_purchase_cents, noise }
 }
 
 fn json_mistake(mistake: json.Error) -> Malformed {

@@ -39,6 +39,18 @@ test "there's no noise unless it's asked for" {
     == Noise { duplicates: 0, late_uploads: 0, max_days_late: 3 }
 }
 
+test "the lowest price is a cent unless it's stated" {
+  expect parse(`{"cohorts": {}}`).min_price == 1
+}
+
+test "the lowest price is a whole number from 1 that fits in 64 bits" {
+  start = `{"cohorts": {}, "min_purchase_cents": `
+  expect parse(start + "9223372036854775807}").min_price == Int.max_value()
+  for value in ["0", "-99", "0.99", "99.0", "1e2", "9223372036854775808", `"99"`, "null", "[99]"] {
+    expect complaint(start + value + "}").starts_with("min_purchase_cents: ")
+  }
+}
+
 test "a figure that can't be understood is refused by name" {
   expect complaint(one_cohort(`"returning": {"D1": -1}`))
     == "cohorts.2027-01-04.returning.D1: must be 0 to 4294967295"
@@ -97,12 +109,14 @@ test "any figures are read just as they're stated, whether or not they agree" (
   counts: [Count; 10],
   cents: [u32; 2],
   max_days_late: u16,
+  min_price: Price,
 ) {
   [installs, d0, d2, first, second, d2_payers, d5_payers, payers, duplicates, late_uploads] = counts
   noise = Noise { duplicates, late_uploads, max_days_late: Int(max_days_late) + 1 }
   source = """
     \{"seed": {seed}, "tutorial_steps": ["b", "a"], "duplicates": {duplicates},
     "late_uploads": {late_uploads}, "max_days_late": {noise.max_days_late},
+    "min_purchase_cents": {min_price},
     "cohorts": \{"2027-01-04": \{"installs": {installs}, "payers": {payers},
     "returning": \{"D2": {d2}, "D0": {d0}}, "tutorial": \{"a": {second}, "b": {first}},
     "spending": \{"D5": \{"payers": {d5_payers}, "cents": {cents[1]}},
@@ -125,6 +139,7 @@ test "any figures are read just as they're stated, whether or not they agree" (
         payers,
       },
     ],
+    min_price,
     noise,
   }
 }

@@ -83,3 +83,8 @@ cat > tight.json <<'JSON'
 JSON
 expect_digest "$examples/launch.json" $launch_digest
 expect_digest tight.json $tight_digest
+
+sed '1s/{/{"min_purchase_cents": 1, /' "$examples/launch.json" > launch_at_1.json
+sed '1s/{/{"min_purchase_cents": 1, /' tight.json > tight_at_1.json
+expect_digest launch_at_1.json $launch_digest
+expect_digest tight_at_1.json $tight_digest

@@ -105,10 +105,10 @@ proof fn other_day_is_kept(
   }
 }
 
-proof fn met_day_is_consistent(visits: [List<Visit>], cohort: Cohort, day: Day) {
+proof fn met_day_is_consistent(visits: [List<Visit>], cohort: Cohort, day: Day, min_price: Price) {
   require every own in visits { keeps_to(own, cohort, cohort.days) }
-  require meets_day(visits, falls_on(cohort, day), day)
-  claim is_consistent_day(day, visits.size)
+  require meets_day(visits, falls_on(cohort, day), day) and cover_the_price(visits, min_price)
+  claim is_consistent_day(day, visits.size, min_price)
 }
 
 proof fn payers_within_daily_sum(visits: [List<Visit>], cohort: Cohort, days: [Day]) {
