@@ -15,7 +15,7 @@ from decimal import Decimal
 from pathlib import Path
 
 sys.dont_write_bytecode = True
-from recount import COLUMNS, LAUNCH, after, day, grouped, only, percent, players, random_targets
+from recount import COLUMNS, LAUNCH, after, day, grouped, only, percent, players, priced_targets, random_targets
 
 TABLES = ["daily", "retention", "funnel", "spending", "cohorts"]
 KEYS = ["date", "install_date", "day", "step"]
@@ -177,4 +177,6 @@ SEEN = Counter()
 check("launch", LAUNCH, 1)
 for case in range(60):
     check(f"case{case}", random_targets(case), 2)
+for case in range(8):
+    check(f"priced{case}", priced_targets(case), 1)
 assert all(SEEN[verdict] for verdict in ["matches", "no known mistake", *SINGLES, *PAIRS]), SEEN

@@ -198,6 +198,8 @@ def check(name, targets):
     assert lines == sorted(lines, key=lambda line: line["received_at"])
     assert size <= len(lines) <= 3 * size
 
+    assert all(line["cents"] >= targets.get("min_purchase_cents", 1) for line in only("purchase", lines))
+
     events = without_duplicates(lines, targets)
     check_noise(lines)
     check_histories(events, targets["tutorial_steps"])
@@ -211,6 +213,7 @@ def check(name, targets):
             header, *written = csv.reader(file)
         assert header == COLUMNS[table], (name, table, header)
         assert written == [[str(cell) for cell in row] for row in rows], (name, table)
+    return events
 
 
 def random_targets(seed):
@@ -248,12 +251,35 @@ def random_targets(seed):
     }
 
 
+def priced_targets(seed):
+    """Adds a lowest price to random targets, with as many cents to spare as they had before."""
+    targets = random_targets(seed)
+    price = targets["min_purchase_cents"] = [2, 99, 499, 10**15][seed % 4]
+    for cohort in targets["cohorts"].values():
+        for spent in cohort["spending"].values():
+            spent["cents"] += spent["payers"] * (price - 1)
+    return targets
+
+
+def check_money_to_spare(events):
+    """Checks that some payers buy more than once in a day, and a fifth of them spend half the money."""
+    purchases = only("purchase", events)
+    days = grouped(purchases, lambda event: (event["player_id"], day(event["occurred_at"])))
+    assert any(len(bought) > 1 for bought in days.values())
+    spent = sorted(spending(own)[2] for own in grouped(purchases, lambda event: event["player_id"]).values())
+    assert 2 * sum(spent[-(len(spent) // 5) :]) > sum(spent)
+
+
 LAUNCH = json.loads((Path(__file__).parent / "../examples/launch.json").read_text())
 
 if __name__ == "__main__":
     check("launch", LAUNCH)
     for case in range(100):
         check(f"case{case}", random_targets(case))
+
+    check_money_to_spare(check("priced", {**LAUNCH, "min_purchase_cents": 99}))
+    for case in range(40):
+        check(f"priced{case}", priced_targets(case))
 
     # With this little noise, chance alone would leave some kind of event out.
     for seed in range(10):
