@@ -11,7 +11,7 @@ import ./history {
 }
 import ./ids
 import ./promises {
-  are_possible, have_own_ids, is_stated, meets_targets, recounts_to, shown, shown_at,
+  are_possible, have_own_ids, is_stated, meets_targets, pays_enough, recounts_to, shown, shown_at,
 }
 import ./roster { Roster, cover_the_price, has_paid, meets, meets_day }
 import ./sizes { cohort_size, is_near }
@@ -21,11 +21,13 @@ pub fn invent_all(stated: Targets) -> List<Event> {
   proved require every cohort in stated.cohorts { is_consistent(cohort, stated.min_price) }
   claim meets_targets(result, stated)
   claim are_possible(result) and have_own_ids(result) and is_player_by_player(result)
+  claim every event in result { pays_enough(event, stated.min_price) }
   claim is_near(result.size, stated.cohorts.sum(cohort => cohort_size(cohort)))
 
   var played = List<Event>()
   for i, cohort in stated.cohorts {
     invariant is_invented(played, stated.seed, stated.cohorts[..i])
+    invariant every event in played { pays_enough(event, stated.min_price) }
 
     spec before = played
     lives = invent(stated.seed, cohort, stated.min_price)
@@ -51,6 +53,7 @@ fn invent(seed: Int, cohort: Cohort, min_price: Price) -> List<List<Event>> {
   }
 
   claim adds_up(result, cohort) and recounts_to(joined(result), cohort)
+  claim every event in joined(result) { pays_enough(event, min_price) }
   claim is_near(joined(result).size, cohort_size(cohort))
 
   var rng = random.stream(seed, cohort.date.day_number())
@@ -121,7 +124,7 @@ fn invent_player(
   proved require meets(plan, cohort) and player < cohort.installs
   proved require cover_the_price(plan.visits, min_price)
   claim is_lifelike(result, cohort) and follows(result, plan.steps[player], plan.visits[player])
-  claim is_numbered(result, id)
+  claim is_numbered(result, id) and every event in result { pays_enough(event, min_price) }
 
   history.invent(edit rng, id, plan.steps[player], plan.visits[player], min_price)
 }

@@ -16,6 +16,7 @@ pub spec fn are_kept(lines: [Delivery], stated: Targets) -> Bool {
     and are_possible(played)
     and have_own_ids(played)
     and have_own_times(played)
+    and (every line in lines { pays_enough(line.event, stated.min_price) })
     and has_noise(lines, stated.noise)
     and arrive_in_batches(lines.filter(line => line.label is not :duplicate))
 }
@@ -55,6 +56,11 @@ pub spec fn shown(played: [Event], cohort: Cohort, figure: Figure) -> Int {
 pub spec fn shown_at(played: [Event], cohort: Cohort, age: Int, figure: Figure) -> Int {
   installed = cohort.date.day_number()
   answer(played, Question { figure, installed, day: installed + age })
+}
+
+// No purchase is for less than `min_purchase_cents`.
+pub spec fn pays_enough(event: Event, min_price: Int) -> Bool {
+  if event.action is :purchase(cents) { cents >= min_price }
 }
 
 // No two events have the same `event_id`.

@@ -9,6 +9,7 @@ pub proof fn delivering_keeps_them(
 ) {
   require meets_targets(played, stated) and are_possible(played) and have_own_ids(played)
   require is_player_by_player(played)
+  require every event in played { pays_enough(event, stated.min_price) }
   require is_delivery_of(delivered, played, stated.noise) and is_permutation(sorted, delivered)
   claim are_kept(sorted, stated) and is_permutation(without_duplicates(sorted), played)
 
@@ -20,6 +21,7 @@ pub proof fn delivering_keeps_them(
   rules_ignore_order(without_duplicates(sorted), played)
   times_differ(without_duplicates(sorted), played)
   batches_ignore_order(sorted, delivered, played, stated.noise)
+  prove every line in delivered { pays_enough(line.event, stated.min_price) }
 }
 
 pub proof fn repeats_are_the_copies(delivered: [Delivery], played: [Event], noise: Noise) {

@@ -109,6 +109,29 @@ proof fn met_day_is_consistent(visits: [List<Visit>], cohort: Cohort, day: Day, 
   require every own in visits { keeps_to(own, cohort, cohort.days) }
   require meets_day(visits, falls_on(cohort, day), day) and cover_the_price(visits, min_price)
   claim is_consistent_day(day, visits.size, min_price)
+
+  prove is_consistent_day(day, visits.size, min_price: 1)
+
+  payers_cover_the_price(visits, falls_on(cohort, day), min_price)
+}
+
+proof fn payers_cover_the_price(visits: [List<Visit>], date: Int, min_price: Price) {
+  require cover_the_price(visits, min_price)
+  claim visits.count(own => planned_cents(own, date) > 0) * min_price
+    <= visits.sum(own => planned_cents(own, date))
+
+  if visits.size > 0 {
+    last = visits.size - 1
+    payers_cover_the_price(visits[..last], date, min_price)
+    day_covers_the_price(visits[last], date, min_price)
+  }
+}
+
+proof fn day_covers_the_price(own: [Visit], date: Int, min_price: Price) {
+  require every visit in own { can_be_spent(visit.cents, min_price) }
+  claim can_be_spent(planned_cents(own, date), min_price)
+
+  if own.size > 0 { day_covers_the_price(own[..own.size - 1], date, min_price) }
 }
 
 proof fn payers_within_daily_sum(visits: [List<Visit>], cohort: Cohort, days: [Day]) {
