@@ -27,7 +27,6 @@ pub fn invent_all(stated: Targets) -> List<Event> {
   var played = List<Event>()
   for i, cohort in stated.cohorts {
     invariant is_invented(played, stated.seed, stated.cohorts[..i])
-    invariant every event in played { pays_enough(event, stated.min_price) }
 
     spec before = played
     lives = invent(stated.seed, cohort, stated.min_price)

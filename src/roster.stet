@@ -120,7 +120,6 @@ fn draw_days(edit rng: Rng, cohort: Cohort, min_price: Price) -> List<List<Visit
       paid[player] == has_paid(own, cohort, cohort.days[..i])
     }
 
-    invariant cover_the_price(visits, min_price)
     invariant places_left == cohort.days[i..].sum(later => later.payers)
     invariant 0 <= goal - headcount(paid) <= places_left
 

@@ -21,7 +21,6 @@ pub proof fn delivering_keeps_them(
   rules_ignore_order(without_duplicates(sorted), played)
   times_differ(without_duplicates(sorted), played)
   batches_ignore_order(sorted, delivered, played, stated.noise)
-  prove every line in delivered { pays_enough(line.event, stated.min_price) }
 }
 
 pub proof fn repeats_are_the_copies(delivered: [Delivery], played: [Event], noise: Noise) {

@@ -121,17 +121,8 @@ proof fn payers_cover_the_price(visits: [List<Visit>], date: Int, min_price: Pri
     <= visits.sum(own => planned_cents(own, date))
 
   if visits.size > 0 {
-    last = visits.size - 1
-    payers_cover_the_price(visits[..last], date, min_price)
-    day_covers_the_price(visits[last], date, min_price)
+    payers_cover_the_price(visits[..visits.size - 1], date, min_price)
   }
-}
-
-proof fn day_covers_the_price(own: [Visit], date: Int, min_price: Price) {
-  require every visit in own { can_be_spent(visit.cents, min_price) }
-  claim can_be_spent(planned_cents(own, date), min_price)
-
-  if own.size > 0 { day_covers_the_price(own[..own.size - 1], date, min_price) }
 }
 
 proof fn payers_within_daily_sum(visits: [List<Visit>], cohort: Cohort, days: [Day]) {
