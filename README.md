@@ -37,6 +37,7 @@ that output removes it.
       "payers": 22
     }
   },
+  "min_purchase_cents": 99,
   "duplicates": 120,
   "late_uploads": 60
 }
@@ -51,6 +52,7 @@ that output removes it.
 | … `spending` | How many pay on that day, and what they spend in all | Nobody pays |
 | … `payers` | How many different players ever pay | Halfway between the fewest and the most possible |
 | `tutorial_steps` | The steps' names, in order | No tutorial |
+| `min_purchase_cents` | The least that any purchase is for. A day's cents have to cover it for each payer | 1 |
 | `duplicates` | How many extra copies of events arrive | 0 |
 | `late_uploads` | How many times the rest of one player's day arrives on a later date | 0 |
 | `max_days_late` | How many days after its own date a late event or a copy may arrive | 3 |
@@ -150,6 +152,10 @@ install is only in `daily`. A mistake fits a column if nothing there would diffe
 figures the right ones. Every mistake that fits is named. If none does, `duplicates counted` is tried
 together with each of the others.
 
+Export `daily` through the date of the last event file, which may be after the last row of
+`expected/daily.csv`. Otherwise `dated by arrival` may go unnamed, since it can put players on those
+later dates, and a row that's left out counts as blanks for a mistake too.
+
 If nothing differs, a last line such as `Not ruled out: late events dropped` lists the mistakes that
 would have given the same figures. Try more noise, or more columns.
 
@@ -163,6 +169,8 @@ Proved, for every run that finishes:
 - **Totals.** Keep the first arrival of each event id, and count players by their ids. You get
   exactly each cohort's stated installs, players at each step, players, payers and cents on each
   day, and different payers. There are no other players, and nobody plays on any other day.
+- **Lowest price.** No purchase is for less than `min_purchase_cents`, even on a late line or a
+  duplicate.
 - **Order.** Each player installs once, before doing anything else, and reaches the steps in order,
   with none skipped or repeated. No two of a player's events happen in the same millisecond.
 - **Ids.** No two players share an id, even across cohorts, and no two events do. Ids that differ
@@ -175,9 +183,10 @@ Proved, for every run that finishes:
   and late uploads.
 - **Contradictions.** Each one that the targets have is found, once, and gets a message. None is
   found unless its figures do disagree, and nothing is written if there is one. A cohort's figures
-  are only called contradictory if no choice of who reaches each step, plays and pays could meet
-  them. A figure is compared only with its nearest limit, such as the step before it, so mending one
-  contradiction can reveal another. The two limits on noise are taken as NOTES.md gives them.
+  are only called contradictory if no choice of who reaches each step, plays and pays at least the
+  lowest price could meet them. A figure is compared only with its nearest limit, such as the step
+  before it, so mending one contradiction can reveal another. The two limits on noise are taken as
+  NOTES.md gives them.
 - **Size.** No event is invented for targets over the limit. Targets are only refused for their size
   if they're over the limit and aren't contradictory. A run has at least as many lines of events as
   its size, and at most three times as many.
@@ -206,6 +215,9 @@ Only tested:
   `daily.csv`, `daily_as_of.csv`, `cumulative_cents`, a cohort's `cents` and a file's `lines`.
 - How many different players pay if `payers` is left out, which kinds of event get the first noise,
   and that an event that's on time arrives within two seconds.
+- That a few payers spend much of any money to spare, and that some buy more than once in a day.
+- That targets with no `min_purchase_cents`, or with 1, give the same events and tables as before
+  there was such a field.
 - That sessions are well formed, and that a cohort's players do the same whatever the noise and the
   other cohorts are.
 - That a seed gives the same files again, and that the folder appears whole or not at all and
@@ -216,7 +228,8 @@ Only tested:
   tested that the five tables, as they're written, match their own targets.
 
 `test/recount.py` shares no code with the program. It recounts the built program's files against the
-targets, and against every table and its header, for the example and 100 random sets of targets.
+targets, and against every table and its header, for the example and 140 random sets of targets, 40 of
+them with a lowest price.
 `test/compare.py` plays a dashboard that makes each mistake, and checks whole reports in the same way.
 The scripts in `slow/` take minutes and gigabytes, so the gate doesn't run them. Run each in an empty
 folder, with the built program's path in `PROGRAM`.
