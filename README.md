@@ -229,7 +229,6 @@ Only tested:
 
 `test/recount.py` shares no code with the program. It recounts the built program's files against the
 targets, and against every table and its header, for the example and 140 random sets of targets, 40 of
-them with a lowest price.
-`test/compare.py` plays a dashboard that makes each mistake, and checks whole reports in the same way.
-The scripts in `slow/` take minutes and gigabytes, so the gate doesn't run them. Run each in an empty
-folder, with the built program's path in `PROGRAM`.
+them with a lowest price. `test/compare.py` plays a dashboard that makes each mistake, and checks
+whole reports in the same way. The scripts in `slow/` take minutes and gigabytes, so the gate doesn't
+run them. Run each in an empty folder, with the built program's path in `PROGRAM`.
