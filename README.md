@@ -173,11 +173,11 @@ Proved, for every run that finishes:
   duplicate.
 - **Order.** Each player installs once, before doing anything else, and reaches the steps in order,
   with none skipped or repeated. No two of a player's events happen in the same millisecond.
-- **Ids.** No two players share an id, even across cohorts, and no two events do. Ids that differ
-  still do as text.
+- **Ids.** No two players share an id, even across cohorts, and no two events do. Different ids are
+  never spelled the same.
 - **Noise.** There are exactly the stated numbers of duplicates and of late uploads, and each late
   upload is the rest of one player's day. No event is lost or changed, and every label is true.
-  Nothing arrives before it occurs, or after `max_days_late`.
+  Nothing arrives before it occurs, or more than `max_days_late` days after its own date.
 - **The figures behind the tables** are the ones that a dashboard gets from those events: for each
   cohort, for each of its steps and days, what each file adds to each date, and each file's labels
   and late uploads.
@@ -185,24 +185,27 @@ Proved, for every run that finishes:
   found unless its figures do disagree, and nothing is written if there is one. A cohort's figures
   are only called contradictory if no choice of who reaches each step, plays and pays at least the
   lowest price could meet them. A figure is compared only with its nearest limit, such as the step
-  before it, so mending one contradiction can reveal another. The two limits on noise are taken as
-  NOTES.md gives them.
+  before it, so mending one contradiction can reveal another. Noise is contradictory only if there
+  are duplicates but no installs, or more late uploads than installs plus returning players.
 - **Size.** No event is invented for targets over the limit. Targets are only refused for their size
   if they're over the limit and aren't contradictory. A run has at least as many lines of events as
   its size, and at most three times as many.
 
-Proved of `compare`, once the export has been read. `src/counting.stet` says which lines count.
-- **Counts.** Each row's installs, players, sessions, payers, purchases and cents are those of the
-  lines that count for it, with any mistake or none, and as of any date. With no mistake and every
-  file, they're the same counts as are behind the tables.
-- **Verdicts.** Every row in which a column differs is found, once, and no other, whether or not the
-  export has the row. So a column matches exactly when none of its figures differs. A mistake is found
-  to fit exactly when nothing in the column differs from that mistake's figures, and no other is
-  named. Getting those figures from the counts is only tested, as below.
+Proved of `compare`:
+- **Counts.** Given the lines of events, it rightly adds up each row's installs, players, sessions,
+  payers, purchases and cents, with any mistake or none, and as of any date. `src/counting.stet` says
+  which lines count. With no mistake and every file, these are the counts behind `generate`'s tables.
+- **Verdicts.** Given the figures to expect, it finds every row in which a column differs, once, and
+  no other, even a row that the export lacks. So a column matches exactly when none of its figures
+  differs. A mistake fits exactly when nothing in the column differs from that mistake's figures.
 - **It writes no file.**
 
+The steps before, between and after the counts and the verdicts are only tested, so a whole report
+isn't proved. The last item below lists them.
+
 The compiler checks that reading the targets and inventing the events use no clock, and no chance
-but the seed. That cohorts and days are in order, with none repeated, is checked on every run.
+but the seed. The proofs rely on the program having sorted your cohorts and days, with none repeated,
+and that's checked on every run.
 
 Only tested:
 - Reading the targets, the wording and the names in each message, and the exit codes.
@@ -223,9 +226,12 @@ Only tested:
 - That a seed gives the same files again, and that the folder appears whole or not at all and
   replaces nothing, even with a crash, a failing disk or a second run.
 - That a run that's stopped leaves nothing else behind, and how soon it stops.
-- For `compare`: reading the export and `--as-of`, taking each column's figure from the counts (with
-  the percentages and `cumulative_cents`), and the report's wording and order. So it's also only
-  tested that the five tables, as they're written, match their own targets.
+- For `compare`:
+  - Reading the export and `--as-of`.
+  - That it counts the same events as `generate` writes, as of your date, and with each mistake in turn.
+  - Turning the counts into the figures to expect, including the percentages and `cumulative_cents`.
+  - Printing the report, including the figures after `expected` and `got`, and the mistakes' names.
+  - That the five tables, as they're written, match their own targets.
 
 `test/recount.py` shares no code with the program. It recounts the built program's files against the
 targets, and against every table and its header, for the example and 140 random sets of targets, 40 of
