@@ -514,3 +514,41 @@ test "compare finds a duplicated purchase under a lowest price" with scenarios {
     ])
   })
 }
+
+fn with_d0(installs: Int, d0: Int, late_uploads: Int) -> Text {
+  """
+    \{"cohorts": \{"2027-01-04": \{"installs": {installs}, "returning": \{"D0": {d0}, "D1": 41}}},
+    "late_uploads": {late_uploads}}
+    """
+}
+
+test "a wrong D0 doesn't make late_uploads contradictory" with scenarios {
+  with_targets(with_d0(1000, 100, late_uploads: each(200, 1041)), () => {
+    refused = run_command("check targets.json")
+    expect refused == CommandResult {
+      exit_code: 1,
+      stderr: "cohorts.2027-01-04: returning.D0 (100) differs from installs (1000), "
+        + "but installing counts as playing\n"
+        + "invent-players: the targets have 1 contradiction\n",
+    }
+
+    expect run_command("generate targets.json --out o") == refused
+    expect compared("daily", ["date,cents"]) == refused
+  })
+}
+
+test "a wrong D0 doesn't hide too many late uploads, or change the sum" with scenarios {
+  (installs, d0, sum) = each((1000, 100, 1041), (100, 1000, 141))
+  with_targets(with_d0(installs, d0, late_uploads: sum + 1), () => {
+    refused = run_command("check targets.json")
+    expect refused.exit_code == 1 and refused.stdout == ""
+    expect refused.stderr.lines()[1..] == [
+      "late_uploads ({sum + 1}) is more than all installs and returning players ({sum}), "
+        + "but each takes one player's day",
+      "invent-players: the targets have 2 contradictions",
+    ]
+
+    expect run_command("generate targets.json --out o") == refused
+    expect compared("daily", ["date,cents"]) == refused
+  })
+}
