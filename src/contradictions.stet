@@ -50,10 +50,15 @@ spec fn fits_payers(day: Day, cohort: Cohort) -> Bool {
   if cohort.payers is some(payers) { day.payers <= payers }
 }
 
+// All the installs, and all the returning players from D1 on. A stated D0 may be wrong.
+spec fn most_late_uploads(stated: Targets) -> Int {
+  stated.cohorts.sum(cohort => cohort.installs)
+    + stated.cohorts.sum(cohort => cohort.days.filter(day => day.age >= 1).sum(day => day.players))
+}
+
 spec fn noise_fits(stated: Targets) -> Bool {
   (stated.noise.duplicates == 0 or stated.cohorts.sum(cohort => cohort.installs) > 0)
-    and stated.noise.late_uploads
-      <= stated.cohorts.sum(cohort => cohort.days.sum(day => day.players))
+    and stated.noise.late_uploads <= most_late_uploads(stated)
 }
 
 pub spec fn can_be_met(stated: Targets) -> Bool {
@@ -67,8 +72,7 @@ spec fn is_real(contradiction: Contradiction, stated: Targets) -> Bool {
       i < stated.cohorts.size and is_real_conflict(conflict, stated.cohorts[i], stated.min_price)
     :nothing_to_duplicate => stated.noise.duplicates > 0
       and every cohort in stated.cohorts { cohort.installs == 0 }
-    :too_many_late_uploads =>
-      stated.noise.late_uploads > stated.cohorts.sum(cohort => cohort.days.sum(day => day.players))
+    :too_many_late_uploads => stated.noise.late_uploads > most_late_uploads(stated)
   }
 }
 
@@ -113,6 +117,9 @@ fn find_all(stated: Targets) -> List<Contradiction> {
   // Each real contradiction is listed once, and nothing else is.
   claim every each: Contradiction { result.has(each) == is_real(each, stated) }
   claim result.all_distinct(each => each)
+
+  // Whatever else is mistyped, nobody is told to lower late uploads that the installs alone cover.
+  claim if result.has(:too_many_late_uploads) { stated.noise.late_uploads > stated.players() }
 
   var found = List<Contradiction>()
   for i, cohort in stated.cohorts {
