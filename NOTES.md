@@ -27,6 +27,8 @@ None.
 14. No purchase in the event files is for less than `min_purchase_cents`.
 15. Targets that leave `min_purchase_cents` out, or set it to 1, give the same events and tables as
     they did before there was such a field.
+16. `late_uploads` is called contradictory exactly when it's more than the installs plus the returning
+    players from D1 on. A stated D0 never changes that sum, which the message gives.
 
 ## Other rules that a user would notice
 - A return is play on exactly that UTC calendar day after the install date. There's no rolling
@@ -44,8 +46,7 @@ None.
   message names that field only if it's above 1.
 - Each payer gets `min_purchase_cents`, and the rest of the day's cents are shared unevenly. A payer
   buys more than once in a day only if their share covers that many purchases.
-- There can't be more late uploads than installs plus returning players, nor duplicates without an
-  install. One event may be duplicated several times.
+- There can't be duplicates without an install. One event may be duplicated several times.
 - A misspelled or repeated name in the targets is refused. Only the first such mistake is reported.
 - A count is at most 4,294,967,295, all the cents together fit in a signed 64-bit number, a tutorial
   has at most 86 million steps, and nothing can arrive after the year 9999.

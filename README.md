@@ -185,8 +185,9 @@ Proved, for every run that finishes:
   found unless its figures do disagree, and nothing is written if there is one. A cohort's figures
   are only called contradictory if no choice of who reaches each step, plays and pays at least the
   lowest price could meet them. A figure is compared only with its nearest limit, such as the step
-  before it, so mending one contradiction can reveal another. Noise is contradictory only if there
-  are duplicates but no installs, or more late uploads than installs plus returning players.
+  before it, so mending one contradiction can reveal another. Noise is contradictory exactly when
+  there are duplicates but no installs, or more late uploads than all the installs plus all the
+  returning players from D1 on, whatever is stated for D0.
 - **Size.** No event is invented for targets over the limit. Targets are only refused for their size
   if they're over the limit and aren't contradictory. A run has at least as many lines of events as
   its size, and at most three times as many.
@@ -208,7 +209,7 @@ but the seed. The proofs rely on the program having sorted your cohorts and days
 and that's checked on every run.
 
 Only tested:
-- Reading the targets, the wording and the names in each message, and the exit codes.
+- Reading the targets, the wording, names and figures in each message, and the exit codes.
 - That the limit is `--max-size` or else 20,000,000, and that `check` and `compare` refuse the
   targets that `generate` does.
 - That targets which pass the check do finish, without a panic, and that memory goes by the number

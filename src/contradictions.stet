@@ -56,6 +56,15 @@ spec fn most_late_uploads(stated: Targets) -> Int {
     + stated.cohorts.sum(cohort => cohort.days.filter(day => day.age >= 1).sum(day => day.players))
 }
 
+// Only a cohort's first day is D0.
+proof fn days_played_are_the_limit(stated: Targets) {
+  claim stated.days_played() == most_late_uploads(stated)
+
+  prove every cohort in stated.cohorts {
+    cohort.days.filter(day => day.age >= 1) == cohort.days[1..]
+  }
+}
+
 spec fn noise_fits(stated: Targets) -> Bool {
   (stated.noise.duplicates == 0 or stated.cohorts.sum(cohort => cohort.installs) > 0)
     and stated.noise.late_uploads <= most_late_uploads(stated)
@@ -140,6 +149,7 @@ fn find_all(stated: Targets) -> List<Contradiction> {
   }
 
   if stated.noise.duplicates > 0 and stated.players() == 0 { found.push(:nothing_to_duplicate) }
+  proof days_played_are_the_limit(stated)
   if stated.noise.late_uploads > stated.days_played() { found.push(:too_many_late_uploads) }
   found
 }

@@ -40,7 +40,8 @@ pub fn Targets.players(self) -> Int { @cohorts.sum(cohort => cohort.installs) }
 
 pub fn Targets.cents(self) -> Int { @cohorts.sum(cohort => cohort.days.sum(day => day.cents)) }
 
-// Counts each player once for every day on which they play.
+// Counts each player once for every day on which they play. Everyone plays on D0, whatever is
+// stated for it.
 pub fn Targets.days_played(self) -> Int {
-  @cohorts.sum(cohort => cohort.days.sum(day => day.players))
+  @players() + @cohorts.sum(cohort => cohort.days[1..].sum(day => day.players))
 }
