@@ -552,3 +552,54 @@ test "a wrong D0 doesn't hide too many late uploads, or change the sum" with sce
     expect compared("daily", ["date,cents"]) == refused
   })
 }
+
+fn too_early(as_of: Str, first_file: Str) -> CommandResult {
+  CommandResult {
+    exit_code: 2,
+    stderr: "invent-players: --as-of {as_of} is before the first event file, which is for "
+      + "{first_file}, so nothing would be compared\n",
+  }
+}
+
+test "an --as-of before the first event file is refused, whatever the table and rows"
+    with scenarios {
+  with_targets(noisy, () => {
+    refused = too_early("2026-01-12", first_file: "2027-01-04")
+    expect compared("daily --as-of 2026-01-12", ["date,cents"]) == refused
+
+    expect run_command("generate targets.json --out o").exit_code == 0
+    for layout in Layout.all {
+      arguments = "{layout.name} o/expected/{layout.name}.csv --as-of 2026-01-12"
+      expect run_command("compare targets.json {arguments}") == refused
+    }
+  })
+}
+
+test "a late upload can put the first date for --as-of after the first cohort's" with scenarios {
+  with_targets(
+    `{"cohorts":{"2027-01-04":{"installs":1}},"late_uploads":1,"max_days_late":1}`,
+    () => {
+      expect compared("cohorts --as-of 2027-01-04", ["install_date,installs", "2027-01-04,1"])
+        == too_early("2027-01-04", first_file: "2027-01-05")
+      expect compared("daily --as-of 2027-01-05", ["date,installs", "2027-01-04,1"])
+        == reported(0, ["installs: matches", "Not ruled out: duplicates counted"])
+    },
+  )
+}
+
+test "refused targets and an unreadable export are reported before --as-of" with scenarios {
+  (source, header) = each((contradictory, "date,cents"), (huge, "date,cents"), (small, "date"))
+  with_targets(source, () => {
+    refused = compared("daily", [header])
+    expect refused.stderr != "" and compared("daily --as-of 2026-01-12", [header]) == refused
+  })
+}
+
+test "targets with no events are compared as of any date" with scenarios {
+  with_targets(each(`{"cohorts":{}}`, `{"cohorts":{"2027-01-04":{"installs":0}}}`), () => {
+    expect compared("daily --as-of 2026-01-12", ["date,cents"]) == reported(0, [
+      "cents: matches",
+      "Not ruled out: duplicates counted, late events dropped, dated by arrival",
+    ])
+  })
+}
