@@ -55,6 +55,11 @@ claim before dataset.invent(stated) {
   }
 }
 
+// Whichever command compares, it has loaded some events, unless the targets have none.
+claim before comparison.compare(_, loaded) {
+  any targets_file.parse(_) returned stated { loaded.lines.size > 0 or sizes.size_of(stated) == 0 }
+}
+
 claim never uses files except [files.read, output.save]
 
 fn describe(stated: Targets) -> Text {
