@@ -29,6 +29,8 @@ None.
     they did before there was such a field.
 16. `late_uploads` is called contradictory exactly when it's more than the installs plus the returning
     players from D1 on. A stated D0 never changes that sum, which the message gives.
+17. If the targets have any events, `compare` never says that a column matches with no event file
+    loaded.
 
 ## Other rules that a user would notice
 - A return is play on exactly that UTC calendar day after the install date. There's no rolling
@@ -71,9 +73,9 @@ None.
 - A stop may wait for a slow disk, since without that wait a power cut could leave part of the output.
 - `--out run/` and `--out run/.` both mean `--out run`.
 - A percentage has two places and rounds halves up. A percentage of nobody is blank.
-- `compare` refuses the targets before it looks at the export, and reports only the export's first
-  problem. The line that it names is the file's own, counting blank lines, and for a row it's the
-  line on which that starts.
+- `compare` refuses the targets first, then an export that it can't read, and then an `--as-of` that's
+  too early. It reports only the export's first problem. The line that it names is the file's own,
+  counting blank lines, and for a row it's the line on which that starts.
 - An export is UTF-8, and each row has as many cells as the header. Blank lines are skipped.
 - Spaces around a column's name, a date, a day or a figure are ignored. A step is spelled exactly as
   in the targets.

@@ -140,6 +140,8 @@ the command at the top of this page lists each difference, and then sums up each
   retention rows without players and spending rows without payers may be left out.
 - A repeated row or column, a missing column that's needed, an unknown step or anything unreadable
   exits with 2, and the message names the line.
+- An `--as-of` before the date of the first event file exits with 2 as well, and the message gives
+  that date. Late uploads can put it after the first cohort's. Targets with no events take any date.
 
 | Mistake | What the dashboard does |
 |-|-|
@@ -199,6 +201,8 @@ Proved of `compare`:
 - **Verdicts.** Given the figures to expect, it finds every row in which a column differs, once, and
   no other, even a row that the export lacks. So a column matches exactly when none of its figures
   differs. A mistake fits exactly when nothing in the column differs from that mistake's figures.
+- **Something is loaded.** If the targets have any events, nothing is compared until at least one is
+  loaded. The check of `--as-of` refuses a date only if there are events and none has arrived by then.
 - **It writes no file.**
 
 The steps before, between and after the counts and the verdicts are only tested, so a whole report
@@ -228,7 +232,7 @@ Only tested:
   replaces nothing, even with a crash, a failing disk or a second run.
 - That a run that's stopped leaves nothing else behind, and how soon it stops.
 - For `compare`:
-  - Reading the export and `--as-of`.
+  - Reading the export and `--as-of`, and which of their problems is reported first.
   - That it counts the same events as `generate` writes, as of your date, and with each mistake in turn.
   - Turning the counts into the figures to expect, including the percentages and `cumulative_cents`.
   - Printing the report, including the figures after `expected` and `got`, and the mistakes' names.

@@ -60,6 +60,7 @@ This review looked where the last one didn't, all on the built program:
   that's just the header `date,cents`, and `--as-of 2026-01-12`, which has the wrong year. It prints
   `cents: matches` and exits with 0. That follows the rules, and `Not ruled out` lists all three
   mistakes. But a script that gave the dashboard the same wrong date would pass, having tested nothing.
+  *The owner has since settled this: such a date is refused.*
 
 The gap that README.md names for `daily` is as described, and you've already chosen to keep it. For the
 example, sessions dated by arrival fit no known mistake if the export ends on January 12, and fit

@@ -96,7 +96,9 @@ fn compare(file: Path, layout: Layout, export_path: Path, as_of: time.Date?, lim
 
   stated = accept(io.read_text(file), limit)
   export = export_file.parse(io.read(export_path), layout, stated.step_names)
-  loaded = tally.load(dataset.invent(stated).delivered, as_of?.day_number())
+  delivered = dataset.invent(stated).delivered
+  if as_of is some(date) { tally.refuse_too_early(delivered, date.day_number()) }
+  loaded = tally.load(delivered, as_of?.day_number())
   found = comparison.compare(export, loaded)
   for line in wording.lines(found, export, stated.step_names) { Console.print(line) }
   if found.differs() { 5 } else { 0 }
@@ -146,6 +148,7 @@ fn main() -> u8 {
       io.Error(e) => report(2, "{e}")
       targets_file.Malformed(e) => report(2, e.message)
       export_file.Unreadable(e) => report(2, "line {e.line} of the export: {e.problem}")
+      tally.TooEarly(e) => report(2, e.message())
       error.Error(e) => report(3, "can't write the output: {e.detail()}")
       sizes.TooBig(e) => report(4, e.message())
       stopping.Stopped(e) => {

@@ -108,8 +108,12 @@ def report(boards, export, columns, universe, row_name):
     return 5 if listed else 0, "".join(line + "\n" for line in lines)
 
 
+def attempt(*arguments):
+    return subprocess.run([os.environ["PROGRAM"], *arguments], capture_output=True, encoding="utf-8")
+
+
 def run(*arguments):
-    done = subprocess.run([os.environ["PROGRAM"], *arguments], capture_output=True, encoding="utf-8")
+    done = attempt(*arguments)
     assert done.stderr == "", (arguments, done.stderr)
     return done.returncode, done.stdout
 
@@ -154,6 +158,13 @@ def check_export(rng, name, lines, table, steps, way):
         writer.writeheader()
         writer.writerows(rows)
 
+    if lines and not loaded:
+        done = attempt("compare", f"{name}.json", table, "mine.csv", *options)
+        assert (done.returncode, done.stdout) == (2, ""), (name, table, options, done)
+        assert "--as-of" in done.stderr and min(day(line["received_at"]) for line in lines) in done.stderr, done
+        SEEN["too early"] += 1
+        return
+
     expected = report(boards, export, columns, universe, lambda key: " ".join(key_cells(key)))
     got = run("compare", f"{name}.json", table, "mine.csv", *options)
     assert got == expected, (name, table, way, options, got, expected)
@@ -179,4 +190,4 @@ for case in range(60):
     check(f"case{case}", random_targets(case), 2)
 for case in range(8):
     check(f"priced{case}", priced_targets(case), 1)
-assert all(SEEN[verdict] for verdict in ["matches", "no known mistake", *SINGLES, *PAIRS]), SEEN
+assert all(SEEN[verdict] for verdict in ["matches", "no known mistake", "too early", *SINGLES, *PAIRS]), SEEN
