@@ -603,3 +603,21 @@ test "targets with no events are compared as of any date" with scenarios {
     ])
   })
 }
+
+const paid = `{"cohorts":{"2027-01-04":{"installs":10,"spending":{"D0":{"payers":2,"cents":500}}}}}`
+
+test "a column with no name is never a repeat, and is listed by its place" with scenarios {
+  (header, row, listed) = each(
+    ("date,cents,,", "2027-01-04,500,,", "column 3, column 4"),
+    (",date,cents", "0,2027-01-04,500", "column 1"),
+    (",date,cents,Arpu, ,", "0,2027-01-04,500,50,n/a,", "column 1, Arpu, column 5, column 6"),
+  )
+
+  with_targets(paid, () => {
+    expect compared("daily", [header, row]) == reported(0, [
+      "cents: matches",
+      "Not compared: {listed}",
+      "Not ruled out: duplicates counted, late events dropped, dated by arrival",
+    ])
+  })
+}
