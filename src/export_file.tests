@@ -17,6 +17,41 @@ test "columns come in any order and letter case, and are kept in the table's" {
   }
 }
 
+// A column that the table lacks. A name of its own may look like the place of one with none.
+table Extra    | written: Str | is_named: Bool {
+  empty        | ""           | false
+  spaces       | "  "         | false
+  tab          | "\t"         | false
+  no_break     | "\u{a0}"     | false
+  named        | " Arpu"      | true
+  like_a_place | "column 1"   | true
+}
+
+test "each extra column is listed in its place, and only names repeat" (
+  before: List<Extra>,
+  after: List<Extra>,
+) {
+  header =
+    before.map(extra => extra.written) + ["date", "cents"] + after.map(extra => extra.written)
+  row = before.map(_ => "n/a") + ["1970-01-01", "5"] + after.map(_ => "7")
+  source = "{header.join(",")}\n{row.join(",")}\n"
+
+  names = (before + after).filter(extra => extra.is_named)
+  if Set.of(names).size < names.size {
+    expect problem_in(source, :daily).ends_with("is repeated")
+    return
+  }
+
+  var others = List<Text>()
+  for at, extra in before + after {
+    place = if at < before.size { at + 1 } else { at + 3 }
+    others.push(if extra.is_named { extra.written } else { "column {place}" })
+  }
+
+  expect parse(source, :daily, [])
+    == Export { ..parse("date,cents\n1970-01-01,5", :daily, []), others }
+}
+
 test "a day is 7 or D7, and may be negative" {
   source = "install_date,day,cents\n"
     + ["7", "D8", "-1", " D-2 "].map(day => "1970-01-01,{day},0\n").join("")
