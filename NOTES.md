@@ -80,6 +80,7 @@ None.
 - Spaces around a column's name, a date, a day or a figure are ignored. A step is spelled exactly as
   in the targets.
 - Two columns with the same name in any letter case are a repeat, even if they aren't compared.
+- A column has no name if its header shows nothing, as with only tabs, line breaks or no-break spaces.
 - A figure may have a sign and any number of digits. Commas have to mark thousands, so `44,44` is
   unreadable, as are `1e3`, `$5` and a `%` on a figure that isn't a percentage. A negative percentage
   is rounded as if it had no sign.

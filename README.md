@@ -134,6 +134,8 @@ the command at the top of this page lists each difference, and then sums up each
 - The export needs the table's keys (`date`, `install_date`, `day`, `step`) and at least one of its
   figures. Columns come in any order and letter case, and rows in any order. A day is `7` or `D7`, and
   may be negative. Quotes, Windows line ends and a byte order mark are fine.
+- Any other column is listed under `Not compared`. One whose name is empty or only spaces is listed as
+  `column N`, counting from 1, and is never a repeat.
 - `1410`, `1410.0` and `"1,410"` are equal, and a blank equals 0. A percentage may end with `%`, and
   is rounded to two places, halves up. Nothing else is rounded.
 - A row that the table lacks is judged by the events too. A missing row counts as blanks, except that

@@ -8,7 +8,7 @@ import ./layouts { Column, Layout, RowKey }
 pub data Unreadable { line: Int, problem: Text }
 
 // `columns` are the table's figures that the export has, in the table's order, and each row has an
-// entry for each. `others` names the columns that the table lacks.
+// entry for each. `others` names the columns that the table lacks, or numbers those with no name.
 pub data Export {
   layout: Layout,
   columns: List<Column>,
@@ -62,6 +62,11 @@ fn refusal(reader: csv.Reader, problem: Str) -> Unreadable {
 fn read_header(reader: csv.Reader, layout: Layout) -> Header {
   var positions = Map<Text, Int>(), others = List<Text>()
   for at, written in reader.row {
+    if written.is_blank() {
+      others.push("column {at + 1}")
+      continue
+    }
+
     name = unicode.lower(written.trim())
     if positions.has(name) { fail refusal(reader, "the column \"{written}\" is repeated") }
     if not layout.header().split(',').has(name) { others.push(written) }
