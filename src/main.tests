@@ -621,3 +621,33 @@ test "a column with no name is never a repeat, and is listed by its place" with 
     ])
   })
 }
+
+test "a line break in a column's name, a step or a figure is shown as an escape" with scenarios {
+  source = `{"tutorial_steps":["first\nbattle"],`
+    + `"cohorts":{"2027-01-04":{"installs":3,"tutorial":{"first\nbattle":2}}}}`
+  with_targets(source, () => {
+    expect compared("funnel", [
+      "install_date,step,players,\"avg\r\nspend\"",
+      "2027-01-04,\"first\nbattle\",\"3\n\",7",
+    ])
+      == reported(5, [
+        `2027-01-04 first\x0abattle players: expected 2, got 3\x0a`,
+        "players: 1 wrong, fits no known mistake",
+        `Not compared: avg\x0d\x0aspend`,
+      ])
+  })
+}
+
+test "the report leaves tabs, other text and a long line as they are" with scenarios {
+  name = `{"a\x0a"} ` + "\tété 😀".repeat(500)
+  with_targets(paid, () => {
+    expect compared("daily", ["date,cents,{quoted_cell(name)}", "2027-01-04,\t5 ,"])
+      == reported(5, [
+        "2027-01-04 cents: expected 500, got \t5 ",
+        "cents: 1 wrong, fits no known mistake",
+        "Not compared: {name}",
+      ])
+  })
+}
+
+fn quoted_cell(text: Str) -> Text { `"` + text.replace(`"`, `""`) + `"` }
