@@ -651,3 +651,46 @@ test "the report leaves tabs, other text and a long line as they are" with scena
 }
 
 fn quoted_cell(text: Str) -> Text { `"` + text.replace(`"`, `""`) + `"` }
+
+// Any character at all is seldom a control character.
+type Drawn = byte(u8) | any_char(Char)
+
+test "whatever the names are, a report has its own lines, and shows them as errors do" (
+  drawn: List<Drawn>,
+  padding: List<Bool>,
+) with scenarios {
+  var name = "a"
+  for each in drawn {
+    name.push_char(match each {
+      :byte(code) => Char(code)
+      :any_char(char) => char
+    })
+  }
+
+  step = json.encode(name)
+  source = """
+    \{"tutorial_steps": [{step}], "cohorts": \{"2027-01-04": \{"installs": 3,
+    "tutorial": \{{step}: 2}}}}
+    """
+  figure = "3" + padding.map(is_return => if is_return { "\r" } else { "\n" }).join("")
+  with_targets(source, () => {
+    found = compared("funnel", [
+      "install_date,step,players,{quoted_cell(name)}",
+      "2027-01-04,{quoted_cell(name)},{quoted_cell(figure)},7",
+    ])
+
+    expect found.stdout.count("\n") == 3
+    expect found == reported(5, [
+      "2027-01-04 {as_in_errors(name)} players: expected 2, got {as_in_errors(figure)}",
+      "players: 1 wrong, fits no known mistake",
+      "Not compared: {as_in_errors(name)}",
+    ])
+  })
+}
+
+// Takes the text's spelling from the message that refuses it as a date.
+fn as_in_errors(text: Str) -> Text {
+  compared("daily", ["date,cents", "{quoted_cell(text)},0"]).stderr
+    .trim_prefix("invent-players: line 2 of the export: \"")
+    .trim_suffix("\" isn't a date, such as 2027-01-04\n")
+}
