@@ -31,6 +31,7 @@ None.
     players from D1 on. A stated D0 never changes that sum, which the message gives.
 17. If the targets have any events, `compare` never says that a column matches with no event file
     loaded.
+18. Each difference, and each line that sums up, takes exactly one line of the report.
 
 ## Other rules that a user would notice
 - A return is play on exactly that UTC calendar day after the install date. There's no rolling
@@ -81,6 +82,9 @@ None.
   in the targets.
 - Two columns with the same name in any letter case are a repeat, even if they aren't compared.
 - A column has no name if its header shows nothing, as with only tabs, line breaks or no-break spaces.
+- The report escapes just what the error messages do. Besides control characters, that's Unicode's line
+  and paragraph separators, its marks of text direction, and the private U+10FE80 to U+10FEFF. A
+  backslash is left as it is.
 - A figure may have a sign and any number of digits. Commas have to mark thousands, so `44,44` is
   unreadable, as are `1e3`, `$5` and a `%` on a figure that isn't a percentage. A negative percentage
   is rounded as if it had no sign.

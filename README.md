@@ -131,6 +131,9 @@ the command at the top of this page lists each difference, and then sums up each
     cents: 1 wrong, fits duplicates counted
     Not compared: arpu
 
+Each of those takes exactly one line. A line break or another control character in a name or a figure
+is shown as in an error message, such as `avg\x0aspend`, and a tab is left as it is.
+
 - The export needs the table's keys (`date`, `install_date`, `day`, `step`) and at least one of its
   figures. Columns come in any order and letter case, and rows in any order. A day is `7` or `D7`, and
   may be negative. Quotes, Windows line ends and a byte order mark are fine.
@@ -237,7 +240,8 @@ Only tested:
   - Reading the export and `--as-of`, and which of their problems is reported first.
   - That it counts the same events as `generate` writes, as of your date, and with each mistake in turn.
   - Turning the counts into the figures to expect, including the percentages and `cumulative_cents`.
-  - Printing the report, including the figures after `expected` and `got`, and the mistakes' names.
+  - Printing the report, including the figures after `expected` and `got`, the mistakes' names, the
+    columns that aren't compared, and that no name or figure splits a line.
   - That the five tables, as they're written, match their own targets.
 
 `test/recount.py` shares no code with the program. It recounts the built program's files against the

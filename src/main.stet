@@ -100,7 +100,10 @@ fn compare(file: Path, layout: Layout, export_path: Path, as_of: time.Date?, lim
   if as_of is some(date) { tally.refuse_too_early(delivered, date.day_number()) }
   loaded = tally.load(delivered, as_of?.day_number())
   found = comparison.compare(export, loaded)
-  for line in wording.lines(found, export, stated.step_names) { Console.print(line) }
+  for line in wording.lines(found, export, stated.step_names) {
+    Console.line(system.unquoted_line(line))
+  }
+
   if found.differs() { 5 } else { 0 }
 }
 
