@@ -1,7 +1,9 @@
 # Notes
 
 ## Open questions about the spec
-None.
+- Should `compare` exit with 101 when an export differs and standard output is full or closed? The
+  ticket that listed 101 says that each command does, and to keep that behavior. But this case has
+  always given 5, with the lost output reported on standard error, so it's kept.
 
 ## Rules that must always hold
 1. Once I remove the duplicates, recounting the events gives exactly the players and cents that I

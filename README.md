@@ -15,6 +15,9 @@ To write into a shared folder, name a new one inside it, as in `--out shared/lau
 
 The exit code is 1 for contradictory targets, 2 for a command or a file that can't be understood, 3
 if the output can't be written, 4 for targets that are too big, and 5 if an export differs.
+It's 101 if standard output is full or closed, and the folder from `generate` is whole even so. An
+export that differs still gives 5 then, unless 64 MB of its report is lost. A pipe whose reader has
+gone, as after `| head`, ends a command quietly by SIGPIPE, which a shell shows as 141.
 
 Ctrl-C, a request to terminate or a closed terminal stops a run. It removes what it has half
 written, and ends by that signal, with the output as it was before or else whole. That's prompt,
@@ -234,7 +237,7 @@ Only tested:
 - That sessions are well formed, and that a cohort's players do the same whatever the noise and the
   other cohorts are.
 - That a seed gives the same files again, and that the folder appears whole or not at all and
-  replaces nothing, even with a crash, a failing disk or a second run.
+  replaces nothing, even with a crash, a failing disk, a second run or no standard output.
 - That a run that's stopped leaves nothing else behind, and how soon it stops.
 - For `compare`:
   - Reading the export and `--as-of`, and which of their problems is reported first.

@@ -66,6 +66,20 @@ cents: 1 wrong, fits duplicates counted
 Not compared: arpu
 TEXT
 
+# With standard output full or closed, each command exits with 101, and the folder is whole even so.
+for redirection in '> /dev/full' '>&-'; do
+  unprinted='"$PROGRAM" "$@" '$redirection
+  expect_exit 101 sh -c "$unprinted" - check first/targets.json
+  expect_exit 101 sh -c "$unprinted" - compare first/targets.json daily first/expected/daily.csv
+  expect_exit 101 sh -c "$unprinted" - generate first/targets.json --out unprinted
+  diff -r first unprinted
+  rm -r unprinted
+
+  # An export that differs keeps its own code.
+  expect_exit 5 sh -c "$unprinted" - compare first/targets.json spending "$examples/spending.csv"
+  expect_text err "couldn't write its standard output"
+done
+
 # Checks the SHA-256 of the events and tables that some targets give.
 expect_digest() {
   expect_exit 0 "$PROGRAM" generate "$1" --out pinned
