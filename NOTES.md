@@ -1,57 +1,42 @@
 # Notes
 
-## Open questions about the spec
-- Should `compare` exit with 101 when an export differs and standard output is full or closed? The
-  ticket that listed 101 says that each command does, and to keep that behavior. But this case has
-  always given 5, with the lost output reported on standard error, so it's kept.
-
 ## Rules that must always hold
 1. Once I remove the duplicates, recounting the events gives exactly the players and cents that I
    stated, and exactly the expected tables.
-2. Nobody plays before installing.
-3. Nobody reaches a tutorial step before the one preceding it.
+2. Nobody plays before installing, or reaches a tutorial step before the one preceding it.
+3. No purchase in the event files is for less than `min_purchase_cents`.
 4. If my targets contradict each other, I'm told which ones, by name, and nothing is written. If
-   they don't, they're never called contradictory.
+   they don't, they're never called contradictory. So `late_uploads` is named exactly when it's more
+   than the installs plus the returning players from D1 on. A stated D0 never changes that sum, which
+   the message gives.
 5. I get as many duplicates and late uploads as I asked for, each truly labeled, and none of them
    changes what a player did.
 6. The same targets and seed give me the same files.
-7. I get the whole output folder or none of it, and none of my files is overwritten.
+7. I get the whole output folder or none of it, and none of my files is overwritten. If I stop a run
+   by Ctrl-C, a request to terminate or closing the terminal, it leaves nothing half written, and
+   ends by that signal.
 8. Targets over the size limit are refused before any event is invented, and no others are refused
    for their size.
 9. A run writes at least as many lines as its size, and at most three times as many.
-10. If I stop a run by Ctrl-C, a request to terminate or closing the terminal, it leaves nothing half
-    written, and ends by that signal.
-11. `compare` says that a column matches exactly when none of its figures differs, and names no
-    mistake unless it fits the whole column.
-12. The daily, retention, funnel, spending and cohorts tables, as `generate` writes them, always
+10. `compare` says that a column matches exactly when none of its figures differs, and names no
+    mistake unless it fits the whole column. If the targets have any events, it never says that a
+    column matches with no event file loaded.
+11. The daily, retention, funnel, spending and cohorts tables, as `generate` writes them, always
     match their own targets.
-13. `compare` writes no file.
-14. No purchase in the event files is for less than `min_purchase_cents`.
-15. Targets that leave `min_purchase_cents` out, or set it to 1, give the same events and tables as
-    they did before there was such a field.
-16. `late_uploads` is called contradictory exactly when it's more than the installs plus the returning
-    players from D1 on. A stated D0 never changes that sum, which the message gives.
-17. If the targets have any events, `compare` never says that a column matches with no event file
-    loaded.
-18. Each difference, and each line that sums up, takes exactly one line of the report.
+12. `compare` writes no file.
+13. Each difference, and each line that sums up, takes exactly one line of the report.
 
 ## Other rules that a user would notice
-- A return is play on exactly that UTC calendar day after the install date. There's no rolling
-  retention, 24-hour window or local time zone.
-- Nobody plays on a day that isn't stated, so no curve is filled in between D1 and D7.
+- Days since install are UTC calendar days, and not 24-hour windows.
 - Spending is in one currency, with no refunds. A purchase is any number of cents from
   `min_purchase_cents` up, so there's no price list.
-- A late upload is one batch: the rest of one player's day, which arrives on a later date. So there
-  can be more late events than late uploads.
-- Targets are counts, and never percentages.
 - Retention may rise from one day to the next, since a player can skip days.
 - `returning.D0` may be stated, but has to equal `installs`.
 - A payer plays on the day of the purchase.
-- A day's `cents` are contradictory if they're less than its `payers` times `min_purchase_cents`. The
-  message names that field only if it's above 1.
+- The message about a day with too few cents names `min_purchase_cents` only if that's above 1.
 - Each payer gets `min_purchase_cents`, and the rest of the day's cents are shared unevenly. A payer
   buys more than once in a day only if their share covers that many purchases.
-- There can't be duplicates without an install. One event may be duplicated several times.
+- One event may be duplicated several times.
 - A misspelled or repeated name in the targets is refused. Only the first such mistake is reported.
 - A count is at most 4,294,967,295, all the cents together fit in a signed 64-bit number, a tutorial
   has at most 86 million steps, and nothing can arrive after the year 9999.
@@ -62,20 +47,19 @@
   crosses midnight: one that would is hurried to end by 23:59:59.999.
 - An install carries the id of the first session, which starts just after it.
 - Some players finish the tutorial on a later day. Those who finish, return and pay tend to be the
-  same people, and a few payers spend much of the money.
-- An event that's on time arrives within two seconds and on its own date, so neighbors can swap.
+  same people.
+- Events that are on time can arrive out of order, but always arrive on their own date.
 - Where there are such events, the first five duplicates are a purchase, an install, a step, a
   session's start and a session's end, and the first two late uploads hold a purchase and an install.
 - A duplicate differs from its original only in its label and a later `received_at`, which may be in
   a later file.
-- Changing the noise or another cohort doesn't change what a cohort's players do.
 - A date on which nothing arrives has no event file. `daily.csv` has a row for every date from the
   first that's stated to the last.
 - A run that's stopped prints nothing, and a second Ctrl-C doesn't cut its cleanup short. A signal
   that it was started to ignore, as by nohup or a script's `&`, is still ignored.
 - A stop may wait for a slow disk, since without that wait a power cut could leave part of the output.
 - `--out run/` and `--out run/.` both mean `--out run`.
-- A percentage has two places and rounds halves up. A percentage of nobody is blank.
+- A percentage in a table has two places and rounds halves up. A percentage of nobody is blank.
 - `compare` refuses the targets first, then an export that it can't read, and then an `--as-of` that's
   too early. It reports only the export's first problem. The line that it names is the file's own,
   counting blank lines, and for a row it's the line on which that starts.
@@ -94,5 +78,3 @@
 - With `duplicates counted`, a cohort's `installs` counts lines too, and its percentages are of that.
 - Whether a retention or spending row may be left out goes by the figures that it's compared with. So
   a mistake can fit an export that leaves out the rows which that mistake empties.
-- Any other row that the export leaves out counts as blanks for a mistake too, even a row that only
-  the mistake has.
