@@ -1,3 +1,4 @@
+import ./sample_targets { lowest_price, one_cohort, spent_on }
 import ./targets_file
 
 fn reported(source: Str) -> List<Text> {
@@ -6,15 +7,15 @@ fn reported(source: Str) -> List<Text> {
   []
 }
 
-// Returns what's reported for a cohort of ten installs.
-fn of_ten(fields: Str, steps: Str = "") -> List<Text> {
-  cohorts = `"cohorts": {"2027-01-04": {"installs": 10, ` + fields + "}}"
-  reported(`{"tutorial_steps": [` + steps + "], " + cohorts + "}")
-    .map(message => message.replace("cohorts.2027-01-04: ", ""))
+// Returns what's reported for a cohort of ten installs, without the cohort's name.
+fn of_ten(fields: Str, others: Str = "") -> List<Text> {
+  reported(one_cohort(10, fields, others)).map(message => {
+    copy message.strip_prefix("cohorts.2027-01-04: ") else panic("each message names the cohort")
+  })
 }
 
 test "figures that only just fit are accepted" {
-  expect of_ten(`"tutorial": {"a": 10, "b": 10}`, steps: `"a", "b"`).is_empty()
+  expect of_ten(`"tutorial": {"a": 10, "b": 10}`, `"tutorial_steps": ["a", "b"]`).is_empty()
   expect of_ten(
     `"returning": {"D0": 10, "D1": 10}, "spending": {"D1": {"payers": 10, "cents": 10}},`
       + `"payers": 10`
@@ -26,7 +27,7 @@ test "retention may rise, since a player can skip a day" {
 }
 
 test "a funnel can't grow" {
-  expect of_ten(`"tutorial": {"a": 11, "b": 4, "c": 5}`, steps: `"a", "b", "c"`) == [
+  expect of_ten(`"tutorial": {"a": 11, "b": 4, "c": 5}`, `"tutorial_steps": ["a", "b", "c"]`) == [
     "tutorial.a (11) is more than installs (10)",
     "tutorial.c (5) is more than the step before it, tutorial.b (4)",
   ]
@@ -48,37 +49,30 @@ test "only those who play can pay" {
 }
 
 test "payers need cents, and cents need payers" {
-  expect of_ten(`"spending": {"D0": {"payers": 3, "cents": 2}}`) == [
+  expect of_ten(spent_on("D0", 3, 2)) == [
     "spending.D0.payers (3) is more than spending.D0.cents (2), but a payer spends at least a cent",
   ]
-  expect of_ten(`"spending": {"D0": {"payers": 0, "cents": 1}}`)
+  expect of_ten(spent_on("D0", 0, 1))
     == ["spending.D0.cents (1) can't be spent by spending.D0.payers (0)"]
 }
 
-// Returns what's reported for a day's spending, under a lowest price.
-fn of_spending(payers: Int, cents: Int, min_price: Int) -> List<Text> {
-  reported("""
-    \{"min_purchase_cents": {min_price}, "cohorts": \{"2027-01-04": \{"installs": 10,
-    "spending": \{"D0": \{"payers": {payers}, "cents": {cents}}}}}}
-    """)
-}
-
 test "each payer needs the lowest price" {
-  expect of_spending(3, 297, min_price: 99).is_empty()
-  expect of_spending(0, 0, min_price: 99).is_empty()
-  expect of_spending(3, 296, min_price: 99) == [
-    "cohorts.2027-01-04: spending.D0.cents (296) is too little for spending.D0.payers (3), "
+  expect of_ten(spent_on("D0", 3, 297), lowest_price(99)).is_empty()
+  expect of_ten(spent_on("D0", 0, 0), lowest_price(99)).is_empty()
+  expect of_ten(spent_on("D0", 3, 296), lowest_price(99)) == [
+    "spending.D0.cents (296) is too little for spending.D0.payers (3), "
       + "as each spends at least min_purchase_cents (99)",
   ]
-  expect of_spending(3, 2, min_price: 99).size == 1
-  expect of_spending(0, 50, min_price: 99) == of_spending(0, 50, min_price: 1)
+  expect of_ten(spent_on("D0", 3, 2), lowest_price(99)).size == 1
+  expect of_ten(spent_on("D0", 0, 50), lowest_price(99))
+    == of_ten(spent_on("D0", 0, 50), lowest_price(1))
 }
 
 test "the payers times the lowest price may pass 64 bits" {
   most = Int.max_value()
-  expect of_spending(1, most, min_price: most).is_empty()
-  expect of_spending(2, most, min_price: most).size == 1
-  expect of_spending(4, most, min_price: 1 << 62).size == 1
+  expect of_ten(spent_on("D0", 1, most), lowest_price(most)).is_empty()
+  expect of_ten(spent_on("D0", 2, most), lowest_price(most)).size == 1
+  expect of_ten(spent_on("D0", 4, most), lowest_price(1 << 62)).size == 1
 }
 
 test "a cohort's payers have to fit its days' payers" {

@@ -1,10 +1,5 @@
-import ./deliveries { Delivery, Label }
-import ./events { Action, Event, ms_per_day }
-
-fn sent(player: u64, action: Action, day: Int, arrives: Int, label: Label = :on_time) -> Delivery {
-  event = Event { player, number: 1, session: 1, at: Moment.from_ms(day * ms_per_day), action }
-  Delivery { event, received: Moment.from_ms(arrives * ms_per_day + 100), label }
-}
+import ./deliveries { Delivery }
+import ./samples { sent }
 
 // Players 1 and 2 install on day 10, but all of player 2's first day is late. Player 3 installs on
 // day 11.

@@ -1,25 +1,15 @@
-import ./deliveries { Label }
-import ./events { Action, Event, ms_per_day }
-
-// An event's number is also its time of day, in milliseconds.
-fn made(player: u64, number: Size, day: Int, action: Action) -> Event {
-  Event { player, number, session: 1, at: Moment.from_ms(day * ms_per_day + number), action }
-}
-
-fn sent(event: Event, arrives: Int, label: Label = :on_time) -> Delivery {
-  Delivery { event, received: Moment.from_ms(arrives * ms_per_day + 100), label }
-}
+import ./samples { sent }
 
 test "a payer whose day is split between files is counted once, and a duplicate never" {
   counted = count([
-    sent(made(1, 1, 10, :install), 10),
-    sent(made(1, 2, 10, :session_start), 10),
-    sent(made(1, 3, 10, :purchase(99)), 10),
-    sent(made(1, 4, 10, :purchase(1)), 12, :late),
-    sent(made(1, 5, 10, :session_end), 12, :late),
-    sent(made(2, 1, 10, :install), 10),
-    sent(made(2, 2, 12, :tutorial_step(0)), 12),
-    sent(made(1, 3, 10, :purchase(99)), 12, :duplicate),
+    sent(1, :install, 10, 10, number: 1),
+    sent(1, :session_start, 10, 10, number: 2),
+    sent(1, :purchase(99), 10, 10, number: 3),
+    sent(1, :purchase(1), 10, 12, :late, number: 4),
+    sent(1, :session_end, 10, 12, :late, number: 5),
+    sent(2, :install, 10, 10, number: 1),
+    sent(2, :tutorial_step(0), 12, 12, number: 2),
+    sent(1, :purchase(99), 10, 12, :duplicate, number: 3),
   ])
 
   first_day = Activity { installs: 2, players: 2, sessions: 1, payers: 1, purchases: 2, cents: 100 }

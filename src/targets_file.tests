@@ -1,12 +1,9 @@
+import ./sample_targets { one_cohort }
 import ./samples
 
 fn complaint(source: Str) -> Text {
   _ = parse(source) catch e { return e.message }
   "accepted"
-}
-
-fn one_cohort(fields: Str) -> Text {
-  `{"cohorts": {"2027-01-04": {"installs": 9, ` + fields + "}}}"
 }
 
 test "cohorts, days and steps are put in order" {
@@ -29,7 +26,8 @@ test "cohorts, days and steps are put in order" {
 }
 
 test "figures that disagree are kept as they were stated" {
-  read = parse(one_cohort(`"returning": {"D0": 4}, "spending": {"D3": {"payers": 2, "cents": 1}}`))
+  read =
+    parse(one_cohort(9, `"returning": {"D0": 4}, "spending": {"D3": {"payers": 2, "cents": 1}}`))
   expect read.cohorts[0].days
     == [Day { age: 0, players: 4 }, Day { age: 3, players: 0, payers: 2, cents: 1 }]
 }
@@ -52,13 +50,13 @@ test "the lowest price is a whole number from 1 that fits in 64 bits" {
 }
 
 test "a figure that can't be understood is refused by name" {
-  expect complaint(one_cohort(`"returning": {"D1": -1}`))
+  expect complaint(one_cohort(9, `"returning": {"D1": -1}`))
     == "cohorts.2027-01-04.returning.D1: must be 0 to 4294967295"
-  expect complaint(one_cohort(`"returning": {"D1": 0.4}`))
+  expect complaint(one_cohort(9, `"returning": {"D1": 0.4}`))
     == "cohorts.2027-01-04.returning.D1: must be a whole number"
-  expect complaint(one_cohort(`"returning": {"D-1": 1}`))
+  expect complaint(one_cohort(9, `"returning": {"D-1": 1}`))
     == "cohorts.2027-01-04.returning.D-1: its name must be a day since install, such as D0 or D7"
-  expect complaint(one_cohort(`"retruning": {}`))
+  expect complaint(one_cohort(9, `"retruning": {}`))
     == "cohorts.2027-01-04.retruning: line 1: retruning isn't allowed here. Did you mean returning?"
   expect complaint(`{"cohorts": {"2027-02-30": {"installs": 1}}}`)
     == "cohorts.2027-02-30: its name must be a date, such as 2026-01-02"
@@ -67,9 +65,9 @@ test "a figure that can't be understood is refused by name" {
 }
 
 test "nothing can be stated twice" {
-  expect complaint(one_cohort(`"returning": {"D1": 1, "D1": 2}`))
+  expect complaint(one_cohort(9, `"returning": {"D1": 1, "D1": 2}`))
     == "cohorts.2027-01-04.returning.D1: appears twice"
-  expect complaint(one_cohort(`"returning": {"D1": 1, "D01": 2}`))
+  expect complaint(one_cohort(9, `"returning": {"D1": 1, "D01": 2}`))
     == "cohorts.2027-01-04.returning.D01: its name must be a day since install, such as D0 or D7"
   expect complaint(`{"cohorts": {"2027-01-04": {"installs": 1}, "2027-01-04": {"installs": 2}}}`)
     == "cohorts.2027-01-04: appears twice"
@@ -78,7 +76,7 @@ test "nothing can be stated twice" {
 }
 
 test "a cohort states every tutorial step, and no others" {
-  expect complaint(one_cohort(`"tutorial": {"move": 1}`))
+  expect complaint(one_cohort(9, `"tutorial": {"move": 1}`))
     == "cohorts.2027-01-04.tutorial.move: isn't one of tutorial_steps"
   expect complaint(`{"tutorial_steps": ["move"], "cohorts": {"2027-01-04": {"installs": 1}}}`)
     == "cohorts.2027-01-04.tutorial.move: is needed"
@@ -90,14 +88,16 @@ test "dates and totals have to fit" {
     == "D0 of cohorts.9999-12-29, plus max_days_late, is after the year 9999"
 
   most = `"spending": {"D0": {"payers": 1, "cents": 9223372036854775807}`
-  expect complaint(one_cohort(most + "}")) == "accepted"
-  expect complaint(one_cohort(most + `, "D1": {"payers": 1, "cents": 1}}`))
+  expect complaint(one_cohort(9, most + "}")) == "accepted"
+  expect complaint(one_cohort(9, most + `, "D1": {"payers": 1, "cents": 1}}`))
     == "the cents add up to more than 9223372036854775807"
 }
 
 test "a damaged file is read or refused, without a panic" (position: u16, new_byte: u8?) {
-  var source =
-    one_cohort(`"returning": {"D1": 4}, "spending": {"D1": {"payers": 2, "cents": 9}}`).into_bytes()
+  var source = one_cohort(
+    9,
+    `"returning": {"D1": 4}, "spending": {"D1": {"payers": 2, "cents": 9}}`,
+  ).into_bytes()
   at = Int(position) % source.size
   if new_byte is some(byte) { source[at] = byte } else { source.truncate(at) }
   expect not complaint(source.utf8_lossy()).is_empty()
