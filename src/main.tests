@@ -1,24 +1,14 @@
 // These tests run the real main on a simulated machine.
 import file_details
-import json
 import unix { SignalKind }
 import server/scenarios {
   CommandResult, check_all_or_nothing, check_concurrent, read_file, run_command, set_disk_fault,
   start_command, write_file,
 }
-
-const small = `{"cohorts": {"2027-01-04": {"installs": 3, "returning": {"D1": 2},`
-  + `"spending": {"D1": {"payers": 1, "cents": 499}}}}}`
-
-const contradictory = `{"cohorts": {"2027-01-05": {"installs": 3, "payers": 1},`
-  + `"2027-01-04": {"installs": 3, "returning": {"D1": 4}}}}`
-
-const huge = `{"cohorts":{"2027-01-04":{"installs":4294967295}}}`
-
-// Its size is 50.
-const mixed = `{"tutorial_steps":["move"],"cohorts":{"2027-01-04":{"installs":10,`
-  + `"returning":{"D1":4},"tutorial":{"move":7},"spending":{"D1":{"payers":2,"cents":500}}}},`
-  + `"duplicates":3,"late_uploads":2}`
+import ./sample_targets {
+  contradictory, huge, launch, lowest_price, noisy, one_cohort, one_day, quiet, size_50, small,
+  spent_on, three_players, with_d0, with_steps,
+}
 
 // Runs a test's commands on a machine whose file targets.json holds `source`.
 fn with_targets(source: Str, scene: fn()) {
@@ -74,13 +64,12 @@ test "generate writes nothing for targets over the limit, and says where to look
 }
 
 test "the limit is 20,000,000, and a size equal to it passes" with scenarios {
-  at_limit = `{"cohorts":{"2027-01-04":{"installs":6666666,"returning":{"D0":6666666}}},`
-    + `"duplicates":2,"late_uploads":1000}`
-  with_targets(at_limit, () => {
+  cohort = `"returning": {"D0": 6666666}`
+  with_targets(one_cohort(6_666_666, cohort, `"duplicates": 2, "late_uploads": 1000`), () => {
     expect run_command("check targets.json")
       == CommandResult { stdout: "The targets can be met, with 6,666,666 players and 0 cents.\n" }
 
-    write_file("over.json", at_limit.replace(`"duplicates":2`, `"duplicates":3`))
+    write_file("over.json", one_cohort(6_666_666, cohort, `"duplicates": 3, "late_uploads": 1000`))
     refused = run_command("check over.json")
     expect refused.exit_code == 4 and refused.stderr.contains("20,000,001")
   })
@@ -98,7 +87,7 @@ test "--max-size raises the limit, to any whole number" with scenarios {
 }
 
 test "--max-size lowers the limit too, and changes no file" with scenarios {
-  with_targets(mixed, () => {
+  with_targets(size_50, () => {
     refused = run_command("generate targets.json --out o --max-size 49")
     expect refused.exit_code == 4 and refused.stdout == "" and refused.stderr.contains("--max-size")
 
@@ -123,9 +112,9 @@ test "any other --max-size exits with 2" with scenarios {
 }
 
 test "other mistakes are reported whatever the size" with scenarios {
-  unpaid = `5,"returning":{"D1":5},"spending":{"D1":{"payers":6,"cents":600}}}}}`
-  with_targets(huge.replace(`5}}}`, unpaid), () => {
-    write_file("misspelled.json", huge.replace(`5}}}`, `5,"payer":1}}}`))
+  too_many_payers = `"returning": {"D1": 5}, ` + spent_on("D1", 6, 600)
+  with_targets(one_cohort(4_294_967_295, too_many_payers), () => {
+    write_file("misspelled.json", one_cohort(4_294_967_295, `"payer": 1`))
     for command in ["check", "generate --out o"] {
       refused = run_command("{command} targets.json")
       expect refused.exit_code == 1 and refused.stderr.contains("spending.D1.payers")
@@ -166,10 +155,10 @@ test "generate leaves a folder that has files in it alone" with scenarios {
 }
 
 test "generate takes run/. as the folder run" with scenarios {
-  with_targets(mixed, () => {
+  with_targets(size_50, () => {
     expect run_command("generate targets.json --out run/. --max-size 50")
       == CommandResult { stdout: "Wrote 10 players and 500 cents, in 69 lines of events.\n" }
-    expect read_file("run/targets.json") == mixed
+    expect read_file("run/targets.json") == size_50
   })
 }
 
@@ -228,16 +217,10 @@ test "a run that's stopped leaves the output whole or as it was, and no more" wi
 
 test "two runs at once don't mix their files" with scenarios {
   with_targets(small, () => {
-    write_file("other.json", small.replace("499", "5"))
+    write_file("other.json", three_players(cents: 5))
     check_concurrent("generate targets.json --out o", "generate other.json --out o", busy: ["busy"])
   })
 }
-
-const quiet = `{"tutorial_steps":["move","finish"],"cohorts":{"2027-01-04":{"installs":12,`
-  + `"returning":{"D1":5,"D3":2},"tutorial":{"move":9,"finish":4},`
-  + `"spending":{"D0":{"payers":2,"cents":1410},"D1":{"payers":2,"cents":998}}}}}`
-
-const noisy = quiet.replace("}}}}}", `}}}},"duplicates":8,"late_uploads":4,"max_days_late":2}`)
 
 // `arguments` are the table and any options.
 fn compared(arguments: Str, rows: [Str]) -> CommandResult {
@@ -346,7 +329,7 @@ test "an export or a command that can't be read exits with 2" with scenarios {
 
 test "compare refuses targets just as check does, whatever the export" with scenarios {
   (source, options, exit_code) =
-    each((contradictory, "", 1), (`{}`, "", 2), (huge, "", 4), (mixed, " --max-size 49", 4))
+    each((contradictory, "", 1), (`{}`, "", 2), (huge, "", 4), (size_50, " --max-size 49", 4))
   with_targets(source, () => {
     refused = run_command("check targets.json{options}")
     expect refused.exit_code == exit_code and compared("daily{options}", ["nonsense"]) == refused
@@ -402,8 +385,7 @@ test "a mistake has to fit the rows that only it has" with scenarios {
 }
 
 test "duplicates can take the cents past 64 bits" with scenarios {
-  rich = `{"cohorts":{"2027-01-04":{"installs":1,`
-    + `"spending":{"D0":{"payers":1,"cents":9223372036854775807}}}},"duplicates":1000}`
+  rich = one_cohort(1, spent_on("D0", 1, Int.max_value()), `"duplicates": 1000`)
   with_targets(rich, () => {
     expect compared("cohorts", ["install_date,cents", "2027-01-04,9223372036854775807"])
       == reported(0, ["cents: matches", "Not ruled out: late events dropped, dated by arrival"])
@@ -424,13 +406,7 @@ test "the tables match their own targets, whatever a step is called" with scenar
     "D7",
     "step",
   ]
-  steps = names.map(name => json.encode(name))
-  reached = steps.map(step => "{step}: 2").join(",")
-  source = `{"duplicates": 9, "late_uploads": 3, "tutorial_steps": [`
-    + steps.join(",")
-    + `], "cohorts": {"0000-01-01": {"installs": 3, "tutorial": {`
-    + reached
-    + "}}}}"
+  source = with_steps(names, date: "0000-01-01", others: `"duplicates": 9, "late_uploads": 3`)
   with_targets(each(source, noisy, `{"cohorts": {}}`), () => {
     expect run_command("generate targets.json --out o").exit_code == 0
     for layout in Layout.all {
@@ -440,32 +416,19 @@ test "the tables match their own targets, whatever a step is called" with scenar
   })
 }
 
-const launch = `{"seed":7,"tutorial_steps":["move","first_battle","finish"],"cohorts":{`
-  + `"2027-01-04":{"installs":1000,"returning":{"D1":410,"D2":300,"D7":150},`
-  + `"tutorial":{"move":950,"first_battle":800,"finish":620},"spending":{`
-  + `"D0":{"payers":18,"cents":8982},"D7":{"payers":9,"cents":12491}},"payers":22},`
-  + `"2027-01-05":{"installs":800,"returning":{"D1":300,"D7":96},`
-  + `"tutorial":{"move":770,"first_battle":600,"finish":480},`
-  + `"spending":{"D1":{"payers":12,"cents":5988}}}},`
-  + `"duplicates":120,"late_uploads":60,"max_days_late":3}`
-
-fn priced(source: Str, min_price: Str) -> Text {
-  "\{\"min_purchase_cents\":{min_price},{source.trim_prefix("\{")}"
-}
-
 test "a lowest price leaves the totals alone, and adds nothing to the size" with scenarios {
-  with_targets(priced(launch, "99"), () => {
+  with_targets(launch(min_price: 99), () => {
     expect run_command("check targets.json")
       == reported(0, ["The targets can be met, with 1,800 players and 27,461 cents."])
 
-    write_file("ten.json", priced(`{"cohorts":{"2027-01-04":{"installs":10}}}`, "99"))
+    write_file("ten.json", one_cohort(10, others: lowest_price(99)))
     expect run_command("check ten.json --max-size 30")
       == reported(0, ["The targets can be met, with 10 players and 0 cents."])
   })
 }
 
 test "a lowest price of one cent gives as many lines as ever" with scenarios {
-  with_targets(priced(launch, "1"), () => {
+  with_targets(launch(min_price: 1), () => {
     expect run_command("generate targets.json --out run")
       == reported(0, ["Wrote 1,800 players and 27,461 cents, in 16,429 lines of events."])
   })
@@ -473,7 +436,7 @@ test "a lowest price of one cent gives as many lines as ever" with scenarios {
 
 test "a lowest price that's malformed or can't be met is refused by name" with scenarios {
   (min_price, exit_code) = each(("0", 2), ("0.99", 2), ("500", 1))
-  with_targets(priced(small, min_price), () => {
+  with_targets(three_players(499, lowest_price(min_price)), () => {
     refused = run_command("check targets.json")
     expect refused.exit_code == exit_code and refused.stdout == ""
     expect refused.stderr.contains("min_purchase_cents")
@@ -484,10 +447,13 @@ test "a lowest price that's malformed or can't be met is refused by name" with s
 }
 
 test "payers with little over the lowest price buy once each" with scenarios {
-  source = `{"cohorts":{"2027-01-04":{"installs":100,"returning":{"D1":50},`
-    + `"spending":{"D0":{"payers":40,"cents":4000},"D1":{"payers":20,"cents":2050}}},`
-    + `"2027-01-05":{"installs":60,"spending":{"D0":{"payers":30,"cents":3000}}}}}`
-  with_targets(priced(source, "99"), () => {
+  source = `
+    {"min_purchase_cents": 99, "cohorts": {
+      "2027-01-04": {"installs": 100, "returning": {"D1": 50},
+        "spending": {"D0": {"payers": 40, "cents": 4000}, "D1": {"payers": 20, "cents": 2050}}},
+      "2027-01-05": {"installs": 60, "spending": {"D0": {"payers": 30, "cents": 3000}}}}}
+    `
+  with_targets(source, () => {
     expect compared("spending", [
       "install_date,day,payers,purchases,cents",
       "2027-01-04,0,40,40,4000",
@@ -504,22 +470,14 @@ test "payers with little over the lowest price buy once each" with scenarios {
 }
 
 test "compare finds a duplicated purchase under a lowest price" with scenarios {
-  source = `{"cohorts":{"2027-01-04":{"installs":50,`
-    + `"spending":{"D0":{"payers":30,"cents":15000}}}},"duplicates":1}`
-  with_targets(priced(source, "499"), () => {
+  source = one_cohort(50, spent_on("D0", 30, 15000), `"min_purchase_cents": 499, "duplicates": 1`)
+  with_targets(source, () => {
     expect compared("daily", ["date,payers,purchases", "2027-01-04,30,31"]) == reported(5, [
       "2027-01-04 purchases: expected 30, got 31",
       "payers: matches",
       "purchases: 1 wrong, fits duplicates counted",
     ])
   })
-}
-
-fn with_d0(installs: Int, d0: Int, late_uploads: Int) -> Text {
-  """
-    \{"cohorts": \{"2027-01-04": \{"installs": {installs}, "returning": \{"D0": {d0}, "D1": 41}}},
-    "late_uploads": {late_uploads}}
-    """
 }
 
 test "a wrong D0 doesn't make late_uploads contradictory" with scenarios {
@@ -576,15 +534,12 @@ test "an --as-of before the first event file is refused, whatever the table and 
 }
 
 test "a late upload can put the first date for --as-of after the first cohort's" with scenarios {
-  with_targets(
-    `{"cohorts":{"2027-01-04":{"installs":1}},"late_uploads":1,"max_days_late":1}`,
-    () => {
-      expect compared("cohorts --as-of 2027-01-04", ["install_date,installs", "2027-01-04,1"])
-        == too_early("2027-01-04", first_file: "2027-01-05")
-      expect compared("daily --as-of 2027-01-05", ["date,installs", "2027-01-04,1"])
-        == reported(0, ["installs: matches", "Not ruled out: duplicates counted"])
-    },
-  )
+  with_targets(one_cohort(1, others: `"late_uploads": 1, "max_days_late": 1`), () => {
+    expect compared("cohorts --as-of 2027-01-04", ["install_date,installs", "2027-01-04,1"])
+      == too_early("2027-01-04", first_file: "2027-01-05")
+    expect compared("daily --as-of 2027-01-05", ["date,installs", "2027-01-04,1"])
+      == reported(0, ["installs: matches", "Not ruled out: duplicates counted"])
+  })
 }
 
 test "refused targets and an unreadable export are reported before --as-of" with scenarios {
@@ -596,15 +551,13 @@ test "refused targets and an unreadable export are reported before --as-of" with
 }
 
 test "targets with no events are compared as of any date" with scenarios {
-  with_targets(each(`{"cohorts":{}}`, `{"cohorts":{"2027-01-04":{"installs":0}}}`), () => {
+  with_targets(each(`{"cohorts": {}}`, one_cohort(0)), () => {
     expect compared("daily --as-of 2026-01-12", ["date,cents"]) == reported(0, [
       "cents: matches",
       "Not ruled out: duplicates counted, late events dropped, dated by arrival",
     ])
   })
 }
-
-const paid = `{"cohorts":{"2027-01-04":{"installs":10,"spending":{"D0":{"payers":2,"cents":500}}}}}`
 
 test "a column with no name is never a repeat, and is listed by its place" with scenarios {
   (header, row, listed) = each(
@@ -613,7 +566,7 @@ test "a column with no name is never a repeat, and is listed by its place" with 
     (",date,cents,Arpu, ,", "0,2027-01-04,500,50,n/a,", "column 1, Arpu, column 5, column 6"),
   )
 
-  with_targets(paid, () => {
+  with_targets(one_day, () => {
     expect compared("daily", [header, row]) == reported(0, [
       "cents: matches",
       "Not compared: {listed}",
@@ -623,9 +576,7 @@ test "a column with no name is never a repeat, and is listed by its place" with 
 }
 
 test "a line break in a column's name, a step or a figure is shown as an escape" with scenarios {
-  source = `{"tutorial_steps":["first\nbattle"],`
-    + `"cohorts":{"2027-01-04":{"installs":3,"tutorial":{"first\nbattle":2}}}}`
-  with_targets(source, () => {
+  with_targets(with_steps(["first\nbattle"]), () => {
     expect compared("funnel", [
       "install_date,step,players,\"avg\r\nspend\"",
       "2027-01-04,\"first\nbattle\",\"3\n\",7",
@@ -640,7 +591,7 @@ test "a line break in a column's name, a step or a figure is shown as an escape"
 
 test "the report leaves tabs, other text and a long line as they are" with scenarios {
   name = `{"a\x0a"} ` + "\tété 😀".repeat(500)
-  with_targets(paid, () => {
+  with_targets(one_day, () => {
     expect compared("daily", ["date,cents,{quoted_cell(name)}", "2027-01-04,\t5 ,"])
       == reported(5, [
         "2027-01-04 cents: expected 500, got \t5 ",
@@ -667,13 +618,8 @@ test "whatever the names are, a report has its own lines, and shows them as erro
     })
   }
 
-  step = json.encode(name)
-  source = """
-    \{"tutorial_steps": [{step}], "cohorts": \{"2027-01-04": \{"installs": 3,
-    "tutorial": \{{step}: 2}}}}
-    """
   figure = "3" + padding.map(is_return => if is_return { "\r" } else { "\n" }).join("")
-  with_targets(source, () => {
+  with_targets(with_steps([name]), () => {
     found = compared("funnel", [
       "install_date,step,players,{quoted_cell(name)}",
       "2027-01-04,{quoted_cell(name)},{quoted_cell(figure)},7",
