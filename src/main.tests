@@ -15,51 +15,76 @@ fn with_targets(source: Str, scene: fn()) {
   scenarios.run(main, autostart: false, files: [("targets.json", source)], scene)
 }
 
+// A command that ran to its end, and printed these lines.
+fn reported(exit_code: Int, lines: [Str]) -> CommandResult {
+  CommandResult { exit_code, stdout: lines.join("\n") + "\n" }
+}
+
+// A command that was refused with this message, after listing any contradictions.
+fn refused(exit_code: Int, message: Str, contradictions: [Str] = []) -> CommandResult {
+  listed = contradictions.map(line => "{line}\n").join("")
+  CommandResult { exit_code, stderr: "{listed}invent-players: {message}\n" }
+}
+
+// `arguments` are the table and any options.
+fn compared(arguments: Str, rows: [Str]) -> CommandResult {
+  write_file("mine.csv", rows.join("\n") + "\n")
+  run_command("compare targets.json {arguments} mine.csv")
+}
+
+// Lists everything in the current folder, hidden or not, with each file's text.
+fn everything() -> List<(Text, Text?)> {
+  paths = scenarios.main_host().run_function(() => io.walk(".", _ => true).map(entry => entry.name))
+  paths.map(path => (path, read_file(path)))
+}
+
+// Expects all three commands to refuse targets.json alike, and `generate` to write nothing.
+fn refusal_by_all(options: Str = "") -> CommandResult {
+  found = run_command("check targets.json {options}")
+  before = everything()
+  expect run_command("generate targets.json --out o {options}") == found
+  expect everything() == before
+
+  // The targets are refused first, so it makes no difference whether the export can be read.
+  for header in ["date,cents", "nonsense"] { expect compared("daily {options}", [header]) == found }
+  found
+}
+
 test "check sums up the targets" with scenarios {
   with_targets(small, () => {
     expect run_command("check targets.json")
-      == CommandResult { stdout: "The targets can be met, with 3 players and 499 cents.\n" }
+      == reported(0, ["The targets can be met, with 3 players and 499 cents."])
   })
 }
 
 test "targets that can't be read exit with 2" with scenarios {
   with_targets(`{}`, () => {
-    expect run_command("check x")
-      == CommandResult { exit_code: 2, stderr: "invent-players: \"x\": no such file or folder\n" }
-    expect run_command("check targets.json")
-      == CommandResult { exit_code: 2, stderr: "invent-players: cohorts: is needed\n" }
+    expect run_command("check x") == refused(2, `"x": no such file or folder`)
+    expect refusal_by_all() == refused(2, "cohorts: is needed")
   })
 }
 
-test "check names every contradiction, and exits with 1" with scenarios {
+test "every contradiction is named, and the exit code is 1" with scenarios {
   with_targets(contradictory, () => {
-    expect run_command("check targets.json") == CommandResult {
-      exit_code: 1,
-      stderr: "cohorts.2027-01-04: returning.D1 (4) is more than installs (3)\n"
-        + "cohorts.2027-01-05: payers (1) is more than all the payers under spending (0)\n"
-        + "invent-players: the targets have 2 contradictions\n",
-    }
+    expect refusal_by_all() == refused(1, "the targets have 2 contradictions", [
+      "cohorts.2027-01-04: returning.D1 (4) is more than installs (3)",
+      "cohorts.2027-01-05: payers (1) is more than all the payers under spending (0)",
+    ])
   })
 }
 
-test "check refuses a few zeros too many, and exits with 4" with scenarios {
-  with_targets(huge, () => {
-    refused = run_command("check targets.json")
-    expect refused.exit_code == 4 and refused.stdout == ""
-    expect refused.stderr.contains("12,884,901,885")
-  })
+fn too_big(size: Str, limit: Str, largest_part: Str) -> CommandResult {
+  refused(
+    4,
+    "the targets' size is {size}, which is over the limit of {limit}. The most comes from "
+      + "cohorts.2027-01-04 ({largest_part}). If that's no slip, --max-size raises the limit",
+  )
 }
 
-test "generate writes nothing for targets over the limit, and says where to look" with scenarios {
+test "a few zeros too many exit with 4, and the message says where to look" with scenarios {
   with_targets(huge, () => {
-    expect run_command("generate targets.json --out o") == CommandResult {
-      exit_code: 4,
-      stderr: "invent-players: the targets' size is 12,884,901,885, which is over the limit of "
-        + "20,000,000. The most comes from cohorts.2027-01-04 (12,884,901,885). "
-        + "If that's no slip, --max-size raises the limit\n",
-    }
-
-    expect read_file("o/targets.json") is none
+    expect refusal_by_all()
+      == too_big("12,884,901,885", limit: "20,000,000", largest_part: "12,884,901,885")
   })
 }
 
@@ -67,11 +92,14 @@ test "the limit is 20,000,000, and a size equal to it passes" with scenarios {
   cohort = `"returning": {"D0": 6666666}`
   with_targets(one_cohort(6_666_666, cohort, `"duplicates": 2, "late_uploads": 1000`), () => {
     expect run_command("check targets.json")
-      == CommandResult { stdout: "The targets can be met, with 6,666,666 players and 0 cents.\n" }
+      == reported(0, ["The targets can be met, with 6,666,666 players and 0 cents."])
 
-    write_file("over.json", one_cohort(6_666_666, cohort, `"duplicates": 3, "late_uploads": 1000`))
-    refused = run_command("check over.json")
-    expect refused.exit_code == 4 and refused.stderr.contains("20,000,001")
+    write_file(
+      "targets.json",
+      one_cohort(6_666_666, cohort, `"duplicates": 3, "late_uploads": 1000`),
+    )
+    expect refusal_by_all()
+      == too_big("20,000,001", limit: "20,000,000", largest_part: "19,999,998")
   })
 }
 
@@ -79,19 +107,17 @@ test "--max-size raises the limit, to any whole number" with scenarios {
   with_targets(huge, () => {
     expect run_command("check targets.json --max-size 12884901884").exit_code == 4
     for limit in ["12884901885", "9223372036854775807", "99999999999999999999999"] {
-      expect run_command("check targets.json --max-size {limit}") == CommandResult {
-        stdout: "The targets can be met, with 4,294,967,295 players and 0 cents.\n",
-      }
+      expect run_command("check targets.json --max-size {limit}")
+        == reported(0, ["The targets can be met, with 4,294,967,295 players and 0 cents."])
     }
   })
 }
 
 test "--max-size lowers the limit too, and changes no file" with scenarios {
   with_targets(size_50, () => {
-    refused = run_command("generate targets.json --out o --max-size 49")
-    expect refused.exit_code == 4 and refused.stdout == "" and refused.stderr.contains("--max-size")
+    expect refusal_by_all("--max-size 49") == too_big("50", limit: "49", largest_part: "47")
 
-    wrote = CommandResult { stdout: "Wrote 10 players and 500 cents, in 69 lines of events.\n" }
+    wrote = reported(0, ["Wrote 10 players and 500 cents, in 69 lines of events."])
     expect run_command("generate targets.json --out o --max-size 50") == wrote
     expect run_command("generate targets.json --out plain") == wrote
     for name in ["targets.json", "events/2027-01-04.jsonl", "expected/daily_as_of.csv"] {
@@ -104,8 +130,8 @@ test "any other --max-size exits with 2" with scenarios {
   with_targets(small, () => {
     for command in ["check targets.json", "generate targets.json --out o"] {
       for limit in ["0", "-1", "-99999999999999999999999", "1.5", "1e9", "20,000", "lots", ""] {
-        refused = run_command("{command} --max-size={limit}")
-        expect refused.exit_code == 2 and refused.stderr.contains("--max-size")
+        found = run_command("{command} --max-size={limit}")
+        expect found.exit_code == 2 and found.stderr.contains("--max-size")
       }
     }
   })
@@ -114,12 +140,11 @@ test "any other --max-size exits with 2" with scenarios {
 test "other mistakes are reported whatever the size" with scenarios {
   too_many_payers = `"returning": {"D1": 5}, ` + spent_on("D1", 6, 600)
   with_targets(one_cohort(4_294_967_295, too_many_payers), () => {
-    write_file("misspelled.json", one_cohort(4_294_967_295, `"payer": 1`))
-    for command in ["check", "generate --out o"] {
-      refused = run_command("{command} targets.json")
-      expect refused.exit_code == 1 and refused.stderr.contains("spending.D1.payers")
-      expect run_command("{command} misspelled.json").exit_code == 2
-    }
+    found = refusal_by_all()
+    expect found.exit_code == 1 and found.stderr.contains("spending.D1.payers")
+
+    write_file("targets.json", one_cohort(4_294_967_295, `"payer": 1`))
+    expect refusal_by_all().exit_code == 2
   })
 }
 
@@ -135,21 +160,11 @@ test "generate writes a file for each date, and keeps the targets" with scenario
   })
 }
 
-test "generate writes nothing for contradictory targets" with scenarios {
-  with_targets(contradictory, () => {
-    expect run_command("generate targets.json --out o") == run_command("check targets.json")
-    expect read_file("o/targets.json") is none
-  })
-}
-
 test "generate leaves a folder that has files in it alone" with scenarios {
   with_targets(small, () => {
     write_file("o/mine", "precious")
-    expect run_command("generate targets.json --out o") == CommandResult {
-      exit_code: 3,
-      stderr: "invent-players: can't write the output: \"o\": it already exists\n",
-    }
-
+    expect run_command("generate targets.json --out o")
+      == refused(3, `can't write the output: "o": it already exists`)
     expect read_file("o/mine") == "precious" and read_file("o/targets.json") is none
   })
 }
@@ -157,7 +172,7 @@ test "generate leaves a folder that has files in it alone" with scenarios {
 test "generate takes run/. as the folder run" with scenarios {
   with_targets(size_50, () => {
     expect run_command("generate targets.json --out run/. --max-size 50")
-      == CommandResult { stdout: "Wrote 10 players and 500 cents, in 69 lines of events.\n" }
+      == reported(0, ["Wrote 10 players and 500 cents, in 69 lines of events."])
     expect read_file("run/targets.json") == size_50
   })
 }
@@ -173,12 +188,6 @@ test "generate doesn't need to see the current folder" with scenarios {
 
 test "whatever fails, the folder is whole or missing" with scenarios {
   with_targets(small, () => check_all_or_nothing("generate targets.json --out o"))
-}
-
-// Lists everything in the current folder, hidden or not, with each file's text.
-fn everything() -> List<(Text, Text?)> {
-  paths = scenarios.main_host().run_function(() => io.walk(".", _ => true).map(entry => entry.name))
-  paths.map(path => (path, read_file(path)))
 }
 
 // Each sync takes a second, so the signals land in every one of them in turn.
@@ -220,16 +229,6 @@ test "two runs at once don't mix their files" with scenarios {
     write_file("other.json", three_players(cents: 5))
     check_concurrent("generate targets.json --out o", "generate other.json --out o", busy: ["busy"])
   })
-}
-
-// `arguments` are the table and any options.
-fn compared(arguments: Str, rows: [Str]) -> CommandResult {
-  write_file("mine.csv", rows.join("\n") + "\n")
-  run_command("compare targets.json {arguments} mine.csv")
-}
-
-fn reported(exit_code: Int, lines: [Str]) -> CommandResult {
-  CommandResult { exit_code, stdout: lines.join("\n") + "\n" }
 }
 
 test "compare takes an export as a spreadsheet writes it, and writes no file" with scenarios {
@@ -313,26 +312,13 @@ test "an export or a command that can't be read exits with 2" with scenarios {
       "2027-01-04,1,5",
       "2027-01-04,0,12",
       "2027-01-04,D1,5",
-    ])
-      == CommandResult {
-        exit_code: 2,
-        stderr: "invent-players: line 4 of the export: this row repeats an earlier one\n",
-      }
+    ]) == refused(2, "line 4 of the export: this row repeats an earlier one")
 
     write_file("fine.csv", "date,players\n")
     for arguments in ["daily missing.csv", "files fine.csv", "daily fine.csv --as-of 2027-02-30"] {
-      refused = run_command("compare targets.json {arguments}")
-      expect refused.exit_code == 2 and refused.stdout == ""
+      found = run_command("compare targets.json {arguments}")
+      expect found.exit_code == 2 and found.stdout == ""
     }
-  })
-}
-
-test "compare refuses targets just as check does, whatever the export" with scenarios {
-  (source, options, exit_code) =
-    each((contradictory, "", 1), (`{}`, "", 2), (huge, "", 4), (size_50, " --max-size 49", 4))
-  with_targets(source, () => {
-    refused = run_command("check targets.json{options}")
-    expect refused.exit_code == exit_code and compared("daily{options}", ["nonsense"]) == refused
   })
 }
 
@@ -437,12 +423,9 @@ test "a lowest price of one cent gives as many lines as ever" with scenarios {
 test "a lowest price that's malformed or can't be met is refused by name" with scenarios {
   (min_price, exit_code) = each(("0", 2), ("0.99", 2), ("500", 1))
   with_targets(three_players(499, lowest_price(min_price)), () => {
-    refused = run_command("check targets.json")
-    expect refused.exit_code == exit_code and refused.stdout == ""
-    expect refused.stderr.contains("min_purchase_cents")
-    expect compared("daily", ["date,cents"]) == refused
-    expect run_command("generate targets.json --out o") == refused
-    expect read_file("o/targets.json") is none
+    found = refusal_by_all()
+    expect found.exit_code == exit_code and found.stdout == ""
+    expect found.stderr.contains("min_purchase_cents")
   })
 }
 
@@ -480,55 +463,46 @@ test "compare finds a duplicated purchase under a lowest price" with scenarios {
   })
 }
 
+fn wrong_d0(d0: Int, installs: Int) -> Text {
+  "cohorts.2027-01-04: returning.D0 ({d0}) differs from installs ({installs}), "
+    + "but installing counts as playing"
+}
+
 test "a wrong D0 doesn't make late_uploads contradictory" with scenarios {
   with_targets(with_d0(1000, 100, late_uploads: each(200, 1041)), () => {
-    refused = run_command("check targets.json")
-    expect refused == CommandResult {
-      exit_code: 1,
-      stderr: "cohorts.2027-01-04: returning.D0 (100) differs from installs (1000), "
-        + "but installing counts as playing\n"
-        + "invent-players: the targets have 1 contradiction\n",
-    }
-
-    expect run_command("generate targets.json --out o") == refused
-    expect compared("daily", ["date,cents"]) == refused
+    expect refusal_by_all() == refused(1, "the targets have 1 contradiction", [wrong_d0(100, 1000)])
   })
 }
 
 test "a wrong D0 doesn't hide too many late uploads, or change the sum" with scenarios {
   (installs, d0, sum) = each((1000, 100, 1041), (100, 1000, 141))
   with_targets(with_d0(installs, d0, late_uploads: sum + 1), () => {
-    refused = run_command("check targets.json")
-    expect refused.exit_code == 1 and refused.stdout == ""
-    expect refused.stderr.lines()[1..] == [
+    expect refusal_by_all() == refused(1, "the targets have 2 contradictions", [
+      wrong_d0(d0, installs),
       "late_uploads ({sum + 1}) is more than all installs and returning players ({sum}), "
         + "but each takes one player's day",
-      "invent-players: the targets have 2 contradictions",
-    ]
-
-    expect run_command("generate targets.json --out o") == refused
-    expect compared("daily", ["date,cents"]) == refused
+    ])
   })
 }
 
 fn too_early(as_of: Str, first_file: Str) -> CommandResult {
-  CommandResult {
-    exit_code: 2,
-    stderr: "invent-players: --as-of {as_of} is before the first event file, which is for "
-      + "{first_file}, so nothing would be compared\n",
-  }
+  refused(
+    2,
+    "--as-of {as_of} is before the first event file, which is for {first_file}, "
+      + "so nothing would be compared",
+  )
 }
 
 test "an --as-of before the first event file is refused, whatever the table and rows"
     with scenarios {
   with_targets(noisy, () => {
-    refused = too_early("2026-01-12", first_file: "2027-01-04")
-    expect compared("daily --as-of 2026-01-12", ["date,cents"]) == refused
+    refusal = too_early("2026-01-12", first_file: "2027-01-04")
+    expect compared("daily --as-of 2026-01-12", ["date,cents"]) == refusal
 
     expect run_command("generate targets.json --out o").exit_code == 0
     for layout in Layout.all {
       arguments = "{layout.name} o/expected/{layout.name}.csv --as-of 2026-01-12"
-      expect run_command("compare targets.json {arguments}") == refused
+      expect run_command("compare targets.json {arguments}") == refusal
     }
   })
 }
@@ -545,8 +519,8 @@ test "a late upload can put the first date for --as-of after the first cohort's"
 test "refused targets and an unreadable export are reported before --as-of" with scenarios {
   (source, header) = each((contradictory, "date,cents"), (huge, "date,cents"), (small, "date"))
   with_targets(source, () => {
-    refused = compared("daily", [header])
-    expect refused.stderr != "" and compared("daily --as-of 2026-01-12", [header]) == refused
+    refusal = compared("daily", [header])
+    expect refusal.stderr != "" and compared("daily --as-of 2026-01-12", [header]) == refusal
   })
 }
 
