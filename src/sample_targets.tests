@@ -109,3 +109,10 @@ pub fn with_steps(names: [Text], date: Str = "2027-01-04", others: Str = "") -> 
     others,
   ])
 }
+
+// One cohort is empty, and in the other just one player in 800 reaches a step.
+pub const thin_funnel = `
+  {"tutorial_steps": ["move", "aim, fire", "finish"], "cohorts": {
+    "2027-01-03": {"installs": 0, "tutorial": {"move": 0, "aim, fire": 0, "finish": 0}},
+    "2027-01-04": {"installs": 800, "tutorial": {"move": 1, "aim, fire": 0, "finish": 0}}}}
+  `

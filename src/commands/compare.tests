@@ -2,7 +2,8 @@
 import server/scenarios { CommandResult, run_command, write_file }
 import ../layouts { Layout }
 import ../sample_targets {
-  contradictory, huge, noisy, one_cohort, one_day, quiet, small, spent_on, with_steps,
+  contradictory, huge, lowest_price, noisy, one_cohort, one_day, quiet, small, spent_on,
+  thin_funnel, with_steps,
 }
 import ./helpers { compared, everything, refused, reported, with_targets }
 
@@ -34,6 +35,23 @@ test "compare lists differences in the table's order, as they're written" with s
         "2027-01-04 finish percent_of_previous: expected 44.44, got 44.445%",
         "players: 2 wrong, fits no known mistake",
         "percent_of_installs: matches",
+        "percent_of_previous: 1 wrong, fits no known mistake",
+      ])
+  })
+}
+
+test "a percentage rounds halves up, and a percentage of nobody is blank" with scenarios {
+  with_targets(thin_funnel, () => {
+    expect compared("funnel", [
+      "install_date,step,percent_of_previous,percent_of_installs",
+      "2027-01-04,finish,100,0",
+      `2027-01-04,"aim, fire",0,`,
+      "2027-01-04,move,0.125%,0.12",
+    ])
+      == reported(5, [
+        "2027-01-04 move percent_of_installs: expected 0.13, got 0.12",
+        "2027-01-04 finish percent_of_previous: expected nothing, got 100",
+        "percent_of_installs: 1 wrong, fits no known mistake",
         "percent_of_previous: 1 wrong, fits no known mistake",
       ])
   })
@@ -125,6 +143,19 @@ test "duplicates can take the cents past 64 bits" with scenarios {
   })
 }
 
+test "a figure past 64 bits can fit duplicates counted" with scenarios {
+  most = Int.max_value()
+  source = one_cohort(1, spent_on("D0", 1, most), lowest_price(most) + `, "duplicates": 1`)
+  with_targets(source, () => {
+    expect compared("cohorts", ["install_date,payers,cents", "2027-01-04,1,18446744073709551614"])
+      == reported(5, [
+        "2027-01-04 cents: expected 9223372036854775807, got 18446744073709551614",
+        "payers: matches",
+        "cents: 1 wrong, fits duplicates counted",
+      ])
+  })
+}
+
 test "the tables match their own targets, whatever a step is called" with scenarios {
   names: List<Text> = [
     "a",
@@ -146,6 +177,19 @@ test "the tables match their own targets, whatever a step is called" with scenar
       found = run_command("compare targets.json {layout.name} o/expected/{layout.name}.csv")
       expect found.exit_code == 0 and found.stdout.count(": matches\n") == layout.columns().size
     }
+  })
+}
+
+test "a funnel with an empty cohort and empty steps matches its own targets" with scenarios {
+  with_targets(thin_funnel, () => {
+    expect run_command("generate targets.json --out run")
+      == reported(0, ["Wrote 800 players and 0 cents, in 3,529 lines of events."])
+    expect run_command("compare targets.json funnel run/expected/funnel.csv") == reported(0, [
+      "players: matches",
+      "percent_of_installs: matches",
+      "percent_of_previous: matches",
+      "Not ruled out: duplicates counted, late events dropped, dated by arrival",
+    ])
   })
 }
 

@@ -6,7 +6,7 @@ import server/scenarios {
   check_all_or_nothing, check_concurrent, read_file, run_command, set_disk_fault, start_command,
   write_file,
 }
-import ../sample_targets { launch, size_50, small, three_players }
+import ../sample_targets { launch, one_cohort, size_50, small, three_players }
 import ./helpers { everything, refused, reported, with_targets }
 
 test "generate writes a file for each date, and keeps the targets" with scenarios {
@@ -28,12 +28,13 @@ test "a lowest price of one cent gives as many lines as ever" with scenarios {
   })
 }
 
-test "generate leaves a folder that has files in it alone" with scenarios {
-  with_targets(small, () => {
+test "generate leaves a folder that has files in it alone, and writes nothing" with scenarios {
+  with_targets(each(small, one_cohort(3)), () => {
     write_file("o/mine", "precious")
+    before = everything()
     expect run_command("generate targets.json --out o")
       == refused(3, `can't write the output: "o": it already exists`)
-    expect read_file("o/mine") == "precious" and read_file("o/targets.json") is none
+    expect read_file("o/mine") == "precious" and everything() == before
   })
 }
 

@@ -42,6 +42,32 @@ test "every contradiction is named, and the exit code is 1" with scenarios {
   })
 }
 
+test "a cohort's contradictions are listed by step, and then by day" with scenarios {
+  fields = `
+    "returning": {"D7": 11}, "tutorial": {"move": 11, "finish": 4}, "payers": 2,
+    "spending": {"D0": {"payers": 0, "cents": 5}, "D2": {"payers": 1, "cents": 99}}
+    `
+  with_targets(one_cohort(10, fields, `"tutorial_steps": ["move", "finish"]`), () => {
+    expect refusal_by_all() == refused(1, "the targets have 5 contradictions", [
+      "cohorts.2027-01-04: tutorial.move (11) is more than installs (10)",
+      "cohorts.2027-01-04: spending.D0.cents (5) can't be spent by spending.D0.payers (0)",
+      "cohorts.2027-01-04: spending.D2.payers (1) is more than returning.D2 (0), "
+        + "but only those who play can pay",
+      "cohorts.2027-01-04: returning.D7 (11) is more than installs (10)",
+      "cohorts.2027-01-04: payers (2) is more than all the payers under spending (1)",
+    ])
+  })
+}
+
+test "a day that's one cent short of the lowest price is a contradiction" with scenarios {
+  with_targets(one_cohort(10, spent_on("D0", 3, 296), lowest_price(99)), () => {
+    expect refusal_by_all() == refused(1, "the targets have 1 contradiction", [
+      "cohorts.2027-01-04: spending.D0.cents (296) is too little for spending.D0.payers (3), "
+        + "as each spends at least min_purchase_cents (99)",
+    ])
+  })
+}
+
 fn wrong_d0(d0: Int, installs: Int) -> Text {
   "cohorts.2027-01-04: returning.D0 ({d0}) differs from installs ({installs}), "
     + "but installing counts as playing"
