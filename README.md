@@ -172,8 +172,8 @@ would have given the same figures. Try more noise, or more columns.
 ## What's proved, and what's only tested
 
 The proofs begin with the targets once they've been read, and end with the events and the recount
-that are handed over to be written. No command can save any others. `src/promises.stet` states the
-promises about the events, and `src/dashboard.stet` how a dashboard counts them.
+that are handed over to be written. No command can save any others. `src/specs/promises.stet` states the
+promises about the events, and `src/specs/dashboard.stet` how a dashboard counts them.
 
 Proved, for every run that finishes:
 - **Totals.** Keep the first arrival of each event id, and count players by their ids. You get
@@ -204,7 +204,7 @@ Proved, for every run that finishes:
 
 Proved of `compare`:
 - **Counts.** Given the lines of events, it rightly adds up each row's installs, players, sessions,
-  payers, purchases and cents, with any mistake or none, and as of any date. `src/counting.stet` says
+  payers, purchases and cents, with any mistake or none, and as of any date. `src/specs/row_lines.stet` says
   which lines count. With no mistake and every file, these are the counts behind `generate`'s tables.
 - **Verdicts.** Given the figures to expect, it finds every row in which a column differs, once, and
   no other, even a row that the export lacks. So a column matches exactly when none of its figures

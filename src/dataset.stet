@@ -1,12 +1,12 @@
 // Goes from the stated targets to what the server receives, and what a dashboard should show.
 import random
 import ./contradictions { can_be_met }
-import ./dashboard { without_duplicates }
 import ./deliveries { Delivery }
+import ./generate/recount { Recount }
 import ./population
-import ./promises
-import ./recount { Recount }
 import ./sizes
+import ./specs/dashboard { without_duplicates }
+import ./specs/promises
 import ./targets { Targets }
 
 // Each cohort takes the random stream of its day number, and this is past them all.

@@ -1,7 +1,7 @@
 import tasks
 import ./events { Event, date_of }
+import ./generate/tables
 import ./samples { Person }
-import ./tables
 import ./targets { Cohort, Day, Noise, Step }
 import ./targets_file
 

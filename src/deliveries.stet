@@ -2,10 +2,10 @@
 part proofs/deliveries
 
 import random { Rng }
-import ./distinct
 import ./events { Event, Kind, PlayerDay, day_of, ms_per_day }
 import ./history { is_player_by_player }
-import ./runs
+import ./specs/distinct
+import ./specs/runs
 import ./targets { Count, DaysLate, Noise }
 
 pub type Label = on_time | late | duplicate

@@ -2,10 +2,10 @@
 import random { Rng }
 import time { DayNumber }
 import ./events { Action, Event, day_of, ms_per_day }
-import ./runs
 import ./sessions { fewest_actions, is_too_cheap, steps_in }
 import ./shares { can_be_spent }
 import ./sizes
+import ./specs/runs
 import ./targets { Cents, Price }
 
 // A day on which a player plays.

@@ -3,18 +3,18 @@ part proofs/population
 
 import random { Rng }
 import ./contradictions { is_consistent }
-import ./dashboard { Figure, Question, answer, are_apart, counts_toward, is_on, own_answer }
 import ./events { Event, day_of }
 import ./history {
   Visit, comes_on, fewest_events, installs_first, is_in_time_order, is_numbered,
   is_player_by_player, planned_cents, plays_on, spent_on, steps_reached,
 }
 import ./ids
-import ./promises {
-  are_possible, have_own_ids, is_stated, meets_targets, pays_enough, recounts_to, shown, shown_at,
-}
 import ./roster { Roster, cover_the_price, has_paid, meets, meets_day }
 import ./sizes { cohort_size, is_near }
+import ./specs/dashboard { Figure, Question, answer, are_apart, counts_toward, is_on, own_answer }
+import ./specs/promises {
+  are_possible, have_own_ids, is_stated, meets_targets, pays_enough, recounts_to, shown, shown_at,
+}
 import ./targets { Cohort, Count, Day, Price, Targets, falls_on }
 
 pub fn invent_all(stated: Targets) -> List<Event> {

@@ -1,5 +1,5 @@
 // Why going player by player, and remembering the last one, gives each row's totals.
-part of tally
+part of row_totals
 
 // This is `behind`, for the lines before `end`.
 spec fn so_far(

@@ -2,8 +2,8 @@
 import csv
 import time
 import unicode
+import ../layouts { Column, Layout, RowKey }
 import ./entries { Entry }
-import ./layouts { Column, Layout, RowKey }
 
 pub data Unreadable { line: Int, problem: Text }
 

@@ -1,4 +1,4 @@
-import ./events { Action, Event }
+import ../events { Action, Event }
 
 fn line_of(action: Action) -> Text {
   event = Event { player: 255, number: 9, session: 2, at: Moment.from_ms(1500), action }

@@ -1,5 +1,5 @@
-import ./deliveries { Delivery }
-import ./samples { sent }
+import ../deliveries { Delivery }
+import ../samples { sent }
 
 // Players 1 and 2 install on day 10, but all of player 2's first day is late. Player 3 installs on
 // day 11.
@@ -28,7 +28,7 @@ fn row(
   as_of: Int? = none,
   method: Method = :right,
 ) -> Text {
-  counted = count(tally.load(sample(), as_of), layout, method)
+  counted = count(row_totals.load(sample(), as_of), layout, method)
   layout.columns().map(column => column.cell(counted.get(RowKey { date, part }, column))).join(",")
 }
 

@@ -1,15 +1,15 @@
 // Which lines are behind each row of a table, with or without a mistake. Only claims use this.
-part proofs/counting
+part proofs/row_lines
 
+import ../compare/mistakes { Method }
+import ../deliveries { Delivery }
+import ../events { Event, day_of }
+import ../layouts { Layout, RowKey }
+import ../targets { Targets }
 import ./dashboard {
   Figure, Question, answer, asked_about, installed_on, is_repeat, measure, without_duplicates,
 }
-import ./deliveries { Delivery }
-import ./events { Event, day_of }
-import ./layouts { Layout, RowKey }
-import ./mistakes { Method }
 import ./promises
-import ./targets { Targets }
 
 pub spec fn counts(line: Delivery, method: Method) -> Bool {
   (line.label is not :duplicate

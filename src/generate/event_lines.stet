@@ -1,7 +1,7 @@
 // The format of an event file, which has a JSON object on each line.
 import json { Json }
-import ./deliveries { Delivery, Label }
-import ./ids
+import ../deliveries { Delivery, Label }
+import ../ids
 
 data Line is Json {
   event_id: Text,

@@ -1,4 +1,4 @@
-import ./samples { sent }
+import ../samples { sent }
 
 test "a payer whose day is split between files is counted once, and a duplicate never" {
   counted = count([

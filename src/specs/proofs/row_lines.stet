@@ -1,5 +1,5 @@
 // Why going by labels and first installs gives the same answers as going by ids.
-part of counting
+part of row_lines
 
 spec fn go_alike(delivered: [Delivery], loaded: [Delivery]) -> Bool {
   (every line in delivered { counts(line, :right) == not is_repeat(delivered, line) })

@@ -1,7 +1,7 @@
 // Works out the figure for any row of a table, even a row that `generate` doesn't write.
-import ./layouts { Column, Layout, RowKey, percentage }
+import ../layouts { Column, Layout, RowKey, percentage }
 import ./mistakes { Method }
-import ./tally { Loaded, Totals }
+import ./row_totals { Loaded, Totals }
 
 pub type Figures {
   pub readonly layout: Layout,
@@ -16,9 +16,9 @@ data Spent { key: RowKey, cents: i128 }
 pub fn count(loaded: Loaded, layout: Layout, method: Method) -> Figures {
   claim result.layout == layout
 
-  rows = tally.count(loaded, layout, method)
+  rows = row_totals.count(loaded, layout, method)
   cohorts = if layout is :retention | :funnel {
-    tally.count(loaded, :cohorts, method)
+    row_totals.count(loaded, :cohorts, method)
   } else {
     Map()
   }

@@ -1,10 +1,10 @@
 // Lays a recount out as the CSV tables that a correct dashboard should show. The targets only
 // decide which rows there are, so that a figure that's stated as 0 still has one.
 import csv
-import ./events { date_of }
-import ./layouts { Column, Layout, percentage }
+import ../events { date_of }
+import ../layouts { Column, Layout, percentage }
+import ../targets { Cohort, Targets }
 import ./recount { Activity, CohortCount, Recount }
-import ./targets { Cohort, Targets }
 
 pub data Table { name: Text, text: Text }
 

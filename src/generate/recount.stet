@@ -1,17 +1,17 @@
 // Counts the events as a correct dashboard would. It never sees the targets.
-part cells, proofs/recount
+part specs/recount, proofs/recount
 
-import ./dashboard {
+import ../deliveries { Delivery, Label, arrive_in_batches, events_of, is_delivery_of, late_uploads }
+import ../events { Event, day_of }
+import ../history { is_player_by_player }
+import ../specs/dashboard {
   Figure, Question, answer, are_apart, counts_toward, in_file, is_on, is_repeat, loaded,
   own_measure, without_duplicates,
 }
-import ./deliveries { Delivery, Label, arrive_in_batches, events_of, is_delivery_of, late_uploads }
-import ./distinct
-import ./events { Event, day_of }
-import ./history { is_player_by_player }
-import ./promises { are_possible, have_own_ids }
-import ./runs
-import ./targets { Noise }
+import ../specs/distinct
+import ../specs/promises { are_possible, have_own_ids }
+import ../specs/runs
+import ../targets { Noise }
 
 pub data Activity {
   installs: Int = 0,

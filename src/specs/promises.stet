@@ -2,13 +2,13 @@
 // were invented. Only claims use this.
 part proofs/promises
 
+import ../deliveries { Delivery, arrive_in_batches, is_delivery_of, late_uploads }
+import ../events { Event, day_of }
+import ../history { is_player_by_player }
+import ../targets { Cohort, Noise, Targets }
 import ./dashboard {
   Figure, Question, answer, have_same_id, installed_on, is_repeat, without_duplicates,
 }
-import ./deliveries { Delivery, arrive_in_batches, is_delivery_of, late_uploads }
-import ./events { Event, day_of }
-import ./history { is_player_by_player }
-import ./targets { Cohort, Noise, Targets }
 
 pub spec fn are_kept(lines: [Delivery], stated: Targets) -> Bool {
   played = without_duplicates(lines)

@@ -1,8 +1,8 @@
 // Puts a comparison into words.
+import ../events { date_of }
+import ../layouts { Layout, RowKey }
 import ./comparison { Comparison, Difference, Verdict }
-import ./events { date_of }
 import ./export_file { Export }
-import ./layouts { Layout, RowKey }
 import ./mistakes { Method }
 
 pub fn lines(found: Comparison, export: Export, step_names: [Text]) -> List<Text> {

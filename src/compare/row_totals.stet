@@ -1,15 +1,15 @@
 // Adds up the lines of the event files that fall in each row of a table. Unlike a recount, it takes
 // nothing for granted about which of a player's lines there are.
-part proofs/tally
+part proofs/row_totals
 
-import ./counting { behind, counts, dated, falls_in, is_in_cohort }
-import ./dashboard { measure, players_behind }
-import ./deliveries { Delivery }
-import ./distinct
-import ./events { Event, date_of, day_of }
-import ./layouts { Layout, RowKey }
+import ../deliveries { Delivery }
+import ../events { Event, date_of, day_of }
+import ../layouts { Layout, RowKey }
+import ../specs/dashboard { measure, players_behind }
+import ../specs/distinct
+import ../specs/row_lines { behind, counts, dated, falls_in, is_in_cohort }
+import ../specs/runs
 import ./mistakes { Method }
-import ./runs
 
 // The lines that a dashboard has loaded, with each player's together.
 pub type Loaded { pub readonly lines: List<Delivery> }

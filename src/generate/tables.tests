@@ -1,6 +1,6 @@
+import ../samples
+import ../targets { Day, Noise, Step }
 import ./recount { Traffic }
-import ./samples
-import ./targets { Day, Noise, Step }
 
 // Any two columns of a table differ in some row, so a figure under the wrong name will show.
 fn sample_table(name: Str) -> Text {

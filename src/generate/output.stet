@@ -4,12 +4,12 @@ import file_details
 import file_trees
 import io
 import system
-import ./dataset { Dataset }
+import ../dataset { Dataset }
+import ../events { date_of, day_of }
+import ../targets { Targets }
 import ./event_lines
-import ./events { date_of, day_of }
 import ./stopping
 import ./tables
-import ./targets { Targets }
 
 // `source` is the text of the targets, which is kept so that the folder can be made again.
 pub fn save(folder: Path, source: Str, stated: Targets, made: Dataset) {

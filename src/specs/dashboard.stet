@@ -2,9 +2,9 @@
 // them in any order. Only claims use this.
 part proofs/dashboard
 
-import ./deliveries { Delivery }
+import ../deliveries { Delivery }
+import ../events { Event, day_of }
 import ./distinct
-import ./events { Event, day_of }
 
 pub spec type Figure = installs | players | sessions | payers | purchases | cents | reached(Int)
 

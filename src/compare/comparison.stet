@@ -1,9 +1,9 @@
 // Finds where an export differs from the events, and which mistakes would explain that.
+import ../layouts { Column, RowKey }
 import ./export_file { Export }
-import ./figures { Figures }
-import ./layouts { Column, RowKey }
 import ./mistakes { Method, pairs, singles }
-import ./tally { Loaded }
+import ./row_figures { Figures }
+import ./row_totals { Loaded }
 
 // `got` is as the export has it, and is blank for a missing row.
 pub data Difference { key: RowKey, column: Column, expected: i128?, got: Text }
@@ -68,23 +68,28 @@ pub fn Comparison.not_ruled_out(self) -> List<Method> {
 pub fn compare(export: Export, loaded: Loaded) -> Comparison {
   claim result.verdicts.map(verdict => verdict.column) == export.columns
   claim every at, verdict in result.verdicts {
-    lists_differences(verdict.differences, export, at, figures.count(loaded, export.layout, :right))
+    lists_differences(
+      verdict.differences,
+      export,
+      at,
+      row_figures.count(loaded, export.layout, :right),
+    )
   }
 
   claim every at, verdict in result.verdicts {
     verdict.differences.is_empty()
-      == matches(export, at, figures.count(loaded, export.layout, :right))
+      == matches(export, at, row_figures.count(loaded, export.layout, :right))
   }
 
   claim every at, verdict in result.verdicts {
     every mistake: Method {
       verdict.fits.has(mistake)
         == (mistake is not :right
-          and matches(export, at, figures.count(loaded, export.layout, mistake)))
+          and matches(export, at, row_figures.count(loaded, export.layout, mistake)))
     }
   }
 
-  right = figures.count(loaded, export.layout, :right)
+  right = row_figures.count(loaded, export.layout, :right)
   var verdicts = List<Verdict>()
   for at, column in export.columns {
     verdicts.push(Verdict { column, differences: differences(export, at, right), fits: [] })
@@ -101,11 +106,16 @@ pub fn compare(export: Export, loaded: Loaded) -> Comparison {
       every each: Method {
         verdict.fits.has(each)
           == (tried[..n].has(each)
-            and matches(export, at, figures.count(loaded, export.layout, each)))
+            and matches(export, at, row_figures.count(loaded, export.layout, each)))
       }
     }
 
-    add_where_it_fits(edit verdicts, export, mistake, figures.count(loaded, export.layout, mistake))
+    add_where_it_fits(
+      edit verdicts,
+      export,
+      mistake,
+      row_figures.count(loaded, export.layout, mistake),
+    )
   }
 
   Comparison { verdicts }

@@ -1,6 +1,6 @@
 // The ways in which a dashboard may count the lines of the event files.
-import ./deliveries { Delivery }
-import ./events { day_of }
+import ../deliveries { Delivery }
+import ../events { day_of }
 
 // What's done with a line that's received after its own date.
 type Lateness = kept | dropped | redated
