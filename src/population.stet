@@ -11,7 +11,7 @@ import ./history {
 import ./ids
 import ./roster { Roster, cover_the_price, has_paid, meets, meets_day }
 import ./sizes { cohort_size, is_near }
-import ./specs/dashboard { Figure, Question, answer, are_apart, counts_toward, is_on, own_answer }
+import ./specs/dashboard { Metric, Question, answer, are_apart, counts_toward, is_on, own_answer }
 import ./specs/promises {
   are_possible, have_own_ids, is_stated, meets_targets, pays_enough, recounts_to, shown, shown_at,
 }

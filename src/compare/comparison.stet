@@ -13,28 +13,28 @@ pub data Verdict { column: Column, differences: List<Difference>, fits: List<Met
 
 pub data Comparison { verdicts: List<Verdict> }
 
-// Whether the export's figure differs in this row, which neither side need have. `at` is a position
-// in the export's `columns`.
-spec fn is_wrong(export: Export, at: Int, right: Figures, key: RowKey) -> Bool {
-  expected = right.get(key, export.columns[at]) else 0
+// Whether the export differs in this row, which neither side need have. `at` is a position in the
+// export's `columns`, and `figures` are either the right ones or those that a mistake would give.
+spec fn differs_in(export: Export, at: Int, figures: Figures, key: RowKey) -> Bool {
+  expected = figures.get(key, export.columns[at]) else 0
   match export.rows.get(key) {
     some(row) => row[at].units != expected
     none => expected != 0 and not match export.layout {
-      :retention => right.get(key, :players) == 0
-      :spending => right.get(key, :payers) == 0
+      :retention => figures.get(key, :players) == 0
+      :spending => figures.get(key, :payers) == 0
       :daily | :funnel | :cohorts => false
     }
   }
 }
 
-spec fn matches(export: Export, at: Int, right: Figures) -> Bool {
-  every key: RowKey { not is_wrong(export, at, right, key) }
+spec fn matches(export: Export, at: Int, figures: Figures) -> Bool {
+  every key: RowKey { not differs_in(export, at, figures, key) }
 }
 
-// Each row that's wrong is listed once, and no other.
-spec fn lists_differences(found: [Difference], export: Export, at: Int, right: Figures) -> Bool {
+// Each row that differs is listed once, and no other.
+spec fn lists_differences(found: [Difference], export: Export, at: Int, figures: Figures) -> Bool {
   every key: RowKey {
-    found.count(each => each.key == key) == Int(is_wrong(export, at, right, key))
+    found.count(each => each.key == key) == Int(differs_in(export, at, figures, key))
   }
 }
 
@@ -141,37 +141,37 @@ fn add_where_it_fits(edit verdicts: [Verdict], export: Export, mistake: Method, 
   }
 }
 
-fn differences(export: Export, at: Int, right: Figures) -> List<Difference> {
-  proved require 0 <= at < export.columns.size and right.layout == export.layout
-  claim lists_differences(result, export, at, right)
-  claim result.is_empty() == matches(export, at, right)
+fn differences(export: Export, at: Int, figures: Figures) -> List<Difference> {
+  proved require 0 <= at < export.columns.size and figures.layout == export.layout
+  claim lists_differences(result, export, at, figures)
+  claim result.is_empty() == matches(export, at, figures)
 
   column = export.columns[at]
   var found = List<Difference>()
   for key, row in export.rows {
     invariant every other: RowKey {
       found.count(each => each.key == other) == Int(
-        export.rows.has(other) and not _rest.has(other) and is_wrong(export, at, right, other)
+        export.rows.has(other) and not _rest.has(other) and differs_in(export, at, figures, other)
       )
     }
 
-    expected = right.get(key, column)
+    expected = figures.get(key, column)
     if row[at].units != (expected else 0) {
       found.push(Difference { key, column, expected, got: row[at].text })
     }
   }
 
   // A missing row that no event falls in is all zeros, or else may be left out.
-  for key, _ in right.rows {
+  for key, _ in figures.rows {
     invariant every other: RowKey {
       found.count(each => each.key == other) == Int(
-        (export.rows.has(other) or (right.rows.has(other) and not _rest.has(other)))
-          and is_wrong(export, at, right, other)
+        (export.rows.has(other) or (figures.rows.has(other) and not _rest.has(other)))
+          and differs_in(export, at, figures, other)
       )
     }
 
-    if export.rows.has(key) or right.may_leave_out(key) { continue }
-    expected = right.get(key, column)
+    if export.rows.has(key) or figures.may_leave_out(key) { continue }
+    expected = figures.get(key, column)
     if (expected else 0) != 0 { found.push(Difference { key, column, expected, got: "" }) }
   }
 

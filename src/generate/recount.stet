@@ -5,7 +5,7 @@ import ../deliveries { Delivery, Label, arrive_in_batches, events_of, is_deliver
 import ../events { Event, day_of }
 import ../history { is_player_by_player }
 import ../specs/dashboard {
-  Figure, Question, answer, are_apart, counts_toward, in_file, is_on, is_repeat, loaded,
+  Metric, Question, answer, are_apart, counts_toward, in_file, is_on, is_repeat, loaded,
   own_measure, without_duplicates,
 }
 import ../specs/distinct
@@ -214,10 +214,10 @@ fn Recount.add_to_file(edit self, delivery: Delivery, added: Activity, starts_up
 
 fn add_to(edit totals: Map<Int, Activity>, key: Int, added: Activity) {
   claim every other: Int {
-    every column: Column {
-      column.of(totals.get(other) else Activity {})
-        == column.of((old totals).get(other) else Activity {})
-          + if other == key { column.of(added) } else { 0 }
+    every field: ActivityField {
+      field.of(totals.get(other) else Activity {})
+        == field.of((old totals).get(other) else Activity {})
+          + if other == key { field.of(added) } else { 0 }
     }
   }
 

@@ -65,11 +65,11 @@ proof fn day_of_one_life(life: [Event], cohort: Cohort, date: Int) {
   require is_lifelike(life, cohort)
 
   spec installed = cohort.date.day_number()
-  claim own_answer(life, Question { figure: :players, installed, day: date })
+  claim own_answer(life, Question { metric: :players, installed, day: date })
     == Int(plays_on(life, date))
-  claim own_answer(life, Question { figure: :payers, installed, day: date })
+  claim own_answer(life, Question { metric: :payers, installed, day: date })
     == Int(spent_on(life, date) > 0)
-  claim own_answer(life, Question { figure: :cents, installed, day: date }) == spent_on(life, date)
+  claim own_answer(life, Question { metric: :cents, installed, day: date }) == spent_on(life, date)
 }
 
 proof fn day_recounts(lives: [List<Event>], seed: Int, cohort: Cohort, day: Day) {
@@ -80,9 +80,9 @@ proof fn day_recounts(lives: [List<Event>], seed: Int, cohort: Cohort, day: Day)
 
   installed = cohort.date.day_number()
   date = falls_on(cohort, day)
-  players = Question { figure: :players, installed, day: date }
-  payers = Question { figure: :payers, installed, day: date }
-  cents = Question { figure: :cents, installed, day: date }
+  players = Question { metric: :players, installed, day: date }
+  payers = Question { metric: :payers, installed, day: date }
+  cents = Question { metric: :cents, installed, day: date }
   prove every life in lives {
     own_answer(life, players) == Int(plays_on(life, date))
       and own_answer(life, payers) == Int(spent_on(life, date) > 0)
@@ -101,7 +101,7 @@ proof fn step_recounts(lives: [List<Event>], seed: Int, cohort: Cohort, step: Si
   claim shown(joined(lives), cohort, :reached(step))
     == lives.count(life => steps_reached(life).has(step))
 
-  question = Question { figure: :reached(step), installed: cohort.date.day_number(), day: none }
+  question = Question { metric: :reached(step), installed: cohort.date.day_number(), day: none }
   prove every life in lives {
     own_answer(life, question) == Int(steps_reached(life).has(step))
   }
@@ -128,7 +128,7 @@ proof fn payers_recount(lives: [List<Event>], seed: Int, cohort: Cohort) {
   require are_members(lives, seed, cohort)
   claim shown(joined(lives), cohort, :payers) == lives.count(life => ever_pays(life, cohort))
 
-  question = Question { figure: :payers, installed: cohort.date.day_number(), day: none }
+  question = Question { metric: :payers, installed: cohort.date.day_number(), day: none }
   prove every life in lives { own_answer(life, question) == Int(ever_pays(life, cohort)) } by {
     ever_paying(life, cohort)
   }
@@ -136,11 +136,11 @@ proof fn payers_recount(lives: [List<Event>], seed: Int, cohort: Cohort) {
   joined_answer(lives, seed, cohort, question)
 }
 
-proof fn installs_recount(lives: [List<Event>], seed: Int, cohort: Cohort, figure: Figure) {
-  require are_members(lives, seed, cohort) and figure is :installs | :players
-  claim shown(joined(lives), cohort, figure) == lives.size
+proof fn installs_recount(lives: [List<Event>], seed: Int, cohort: Cohort, metric: Metric) {
+  require are_members(lives, seed, cohort) and metric is :installs | :players
+  claim shown(joined(lives), cohort, metric) == lives.size
 
-  question = Question { figure, installed: cohort.date.day_number(), day: none }
+  question = Question { metric, installed: cohort.date.day_number(), day: none }
   prove every life in lives { own_answer(life, question) == 1 }
 
   joined_answer(lives, seed, cohort, question)

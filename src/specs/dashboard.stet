@@ -6,11 +6,12 @@ import ../deliveries { Delivery }
 import ../events { Event, day_of }
 import ./distinct
 
-pub spec type Figure = installs | players | sessions | payers | purchases | cents | reached(Int)
+// What a dashboard can measure.
+pub spec type Metric = installs | players | sessions | payers | purchases | cents | reached(Int)
 
-// Asks for a figure. It may be just for those who installed on one day, and just for one day's
+// Asks for a metric. It may be just for those who installed on one day, and just for one day's
 // play.
-pub spec data Question { figure: Figure, installed: Int?, day: Int? }
+pub spec data Question { metric: Metric, installed: Int?, day: Int? }
 
 // Keeps the first arrival of each `event_id`, without looking at the labels.
 pub spec fn without_duplicates(lines: [Delivery]) -> [Event] {
@@ -37,7 +38,7 @@ pub spec fn have_same_id(a: Event, b: Event) -> Bool {
 }
 
 pub spec fn answer(played: [Event], question: Question) -> Int {
-  measure(asked_about(played, question), question.figure)
+  measure(asked_about(played, question), question.metric)
 }
 
 pub spec fn asked_about(played: [Event], question: Question) -> [Event] {
@@ -59,20 +60,20 @@ pub spec fn installed_on(played: [Event], player: u64, day: Int) -> Bool {
   }
 }
 
-pub spec fn measure(played: [Event], figure: Figure) -> Int {
-  match figure {
-    :installs | :sessions | :purchases => played.count(event => counts_toward(event, figure))
-    :players | :payers | :reached(_) => distinct.count(players_behind(played, figure))
+pub spec fn measure(played: [Event], metric: Metric) -> Int {
+  match metric {
+    :installs | :sessions | :purchases => played.count(event => counts_toward(event, metric))
+    :players | :payers | :reached(_) => distinct.count(players_behind(played, metric))
     :cents => played.sum(event => if event.action is :purchase(cents) { cents } else { 0 })
   }
 }
 
-pub spec fn players_behind(played: [Event], figure: Figure) -> [u64] {
-  played.filter(event => counts_toward(event, figure)).map(event => event.player)
+pub spec fn players_behind(played: [Event], metric: Metric) -> [u64] {
+  played.filter(event => counts_toward(event, metric)).map(event => event.player)
 }
 
-pub spec fn counts_toward(event: Event, figure: Figure) -> Bool {
-  match figure {
+pub spec fn counts_toward(event: Event, metric: Metric) -> Bool {
+  match metric {
     :players => true
     :installs => event.action is :install
     :sessions => event.action is :session_start

@@ -7,7 +7,7 @@ import ../events { Event, day_of }
 import ../history { is_player_by_player }
 import ../targets { Cohort, Noise, Targets }
 import ./dashboard {
-  Figure, Question, answer, have_same_id, installed_on, is_repeat, without_duplicates,
+  Metric, Question, answer, have_same_id, installed_on, is_repeat, without_duplicates,
 }
 
 pub spec fn are_kept(lines: [Delivery], stated: Targets) -> Bool {
@@ -49,13 +49,13 @@ pub spec fn recounts_to(played: [Event], cohort: Cohort) -> Bool {
     and if cohort.payers is some(payers) { shown(played, cohort, :payers) == payers }
 }
 
-pub spec fn shown(played: [Event], cohort: Cohort, figure: Figure) -> Int {
-  answer(played, Question { figure, installed: cohort.date.day_number(), day: none })
+pub spec fn shown(played: [Event], cohort: Cohort, metric: Metric) -> Int {
+  answer(played, Question { metric, installed: cohort.date.day_number(), day: none })
 }
 
-pub spec fn shown_at(played: [Event], cohort: Cohort, age: Int, figure: Figure) -> Int {
+pub spec fn shown_at(played: [Event], cohort: Cohort, age: Int, metric: Metric) -> Int {
   installed = cohort.date.day_number()
-  answer(played, Question { figure, installed, day: installed + age })
+  answer(played, Question { metric, installed, day: installed + age })
 }
 
 // No purchase is for less than `min_purchase_cents`.

@@ -7,7 +7,7 @@ import ../events { Event, day_of }
 import ../layouts { Layout, RowKey }
 import ../targets { Targets }
 import ./dashboard {
-  Figure, Question, answer, asked_about, installed_on, is_repeat, measure, without_duplicates,
+  Metric, Question, answer, asked_about, installed_on, is_repeat, measure, without_duplicates,
 }
 import ./promises
 
@@ -63,22 +63,22 @@ pub proof fn agrees_with_the_tables(
   loaded: [Delivery],
   stated: Targets,
   key: RowKey,
-  figure: Figure,
+  metric: Metric,
 ) {
   require promises.are_kept(delivered, stated) and is_permutation(loaded, delivered)
 
   spec played = without_duplicates(delivered)
-  claim measure(behind(loaded, :daily, RowKey { date: key.date }, :right), figure)
-    == answer(played, Question { figure, installed: none, day: key.date })
-  claim measure(behind(loaded, :cohorts, RowKey { date: key.date }, :right), figure)
-    == answer(played, Question { figure, installed: key.date, day: none })
+  claim measure(behind(loaded, :daily, RowKey { date: key.date }, :right), metric)
+    == answer(played, Question { metric, installed: none, day: key.date })
+  claim measure(behind(loaded, :cohorts, RowKey { date: key.date }, :right), metric)
+    == answer(played, Question { metric, installed: key.date, day: none })
   claim every layout in [Layout.retention, Layout.spending] {
-    measure(behind(loaded, layout, key, :right), figure)
-      == answer(played, Question { figure, installed: key.date, day: key.date + key.part })
+    measure(behind(loaded, layout, key, :right), metric)
+      == answer(played, Question { metric, installed: key.date, day: key.date + key.part })
   }
 
   claim measure(behind(loaded, :funnel, key, :right), :players)
-    == answer(played, Question { figure: :reached(key.part), installed: key.date, day: none })
+    == answer(played, Question { metric: :reached(key.part), installed: key.date, day: none })
 
   labels_and_cohorts_agree(delivered, loaded, stated)
   same_answer(
@@ -86,16 +86,16 @@ pub proof fn agrees_with_the_tables(
     loaded,
     :daily,
     RowKey { date: key.date },
-    Question { figure, installed: none, day: key.date },
+    Question { metric, installed: none, day: key.date },
   )
   same_answer(
     delivered,
     loaded,
     :cohorts,
     RowKey { date: key.date },
-    Question { figure, installed: key.date, day: none },
+    Question { metric, installed: key.date, day: none },
   )
-  spec at_age = Question { figure, installed: key.date, day: key.date + key.part }
+  spec at_age = Question { metric, installed: key.date, day: key.date + key.part }
   same_answer(delivered, loaded, :retention, key, at_age)
   same_answer(delivered, loaded, :spending, key, at_age)
   same_answer(
@@ -103,7 +103,7 @@ pub proof fn agrees_with_the_tables(
     loaded,
     :cohorts,
     RowKey { date: key.date },
-    Question { figure: :reached(key.part), installed: key.date, day: none },
+    Question { metric: :reached(key.part), installed: key.date, day: none },
   )
   step_is_part_of_cohort(loaded, key)
 }

@@ -13,8 +13,8 @@ pub proof fn deliveries_are_countable(delivered: [Delivery], played: [Event], no
 // These say how much each part of the input adds to a cell, from a single line up to all of them.
 
 spec fn to_cohort(installed: Int, day: Int, added: Activity, cell: Cell) -> Int {
-  if cell is :at_age(cohort, age, column) and cohort == installed and installed + age == day {
-    column.of(added)
+  if cell is :at_age(cohort, age, field) and cohort == installed and installed + age == day {
+    field.of(added)
   } else {
     0
   }
@@ -23,7 +23,7 @@ spec fn to_cohort(installed: Int, day: Int, added: Activity, cell: Cell) -> Int 
 spec fn to_file(line: Delivery, added: Activity, starts_upload: Bool, cell: Cell) -> Int {
   arrived = day_of(line.received)
   match cell {
-    :news(file, day, column) if file == arrived and day == day_of(line.event.at) => column.of(added)
+    :news(file, day, field) if file == arrived and day == day_of(line.event.at) => field.of(added)
     :lines(file, label) => Int(file == arrived and label == line.label)
     :late_uploads(file) => Int(file == arrived and starts_upload)
     else => 0
@@ -34,13 +34,13 @@ spec fn to_file(line: Delivery, added: Activity, starts_upload: Bool, cell: Cell
 spec fn in_days(installed: Int, lines: [Delivery], cell: Cell) -> Int {
   match cell {
     :installs(_) | :payers(_) | :reached(_, _) => 0
-    :at_age(cohort, age, column) => if cohort == installed {
-      own_measure(events_of(lines), column.figure(), installed + age)
+    :at_age(cohort, age, field) => if cohort == installed {
+      own_measure(events_of(lines), field.metric(), installed + age)
     } else {
       0
     }
-    :news(file, day, column) => own_measure(events_of(loaded(lines, file)), column.figure(), day)
-      - own_measure(events_of(loaded(lines, file - 1)), column.figure(), day)
+    :news(file, day, field) => own_measure(events_of(loaded(lines, file)), field.metric(), day)
+      - own_measure(events_of(loaded(lines, file - 1)), field.metric(), day)
     :lines(file, label) => in_file(lines, file).count(line => line.label == label)
     :late_uploads(file) => late_uploads(in_file(lines, file))
   }
@@ -67,14 +67,14 @@ spec fn in_life(life: [Delivery], cell: Cell) -> Int {
 spec fn in_originals(lines: [Delivery], cell: Cell) -> Int {
   played = events_of(lines)
   match cell {
-    :installs(installed) => answer(played, Question { figure: :installs, installed, day: none })
-    :payers(installed) => answer(played, Question { figure: :payers, installed, day: none })
+    :installs(installed) => answer(played, Question { metric: :installs, installed, day: none })
+    :payers(installed) => answer(played, Question { metric: :payers, installed, day: none })
     :reached(installed, step) =>
-      answer(played, Question { figure: :reached(step), installed, day: none })
-    :at_age(installed, age, column) =>
-      answer(played, Question { figure: column.figure(), installed, day: installed + age })
-    :news(file, day, column) => {
-      question = Question { figure: column.figure(), installed: none, day }
+      answer(played, Question { metric: :reached(step), installed, day: none })
+    :at_age(installed, age, field) =>
+      answer(played, Question { metric: field.metric(), installed, day: installed + age })
+    :news(file, day, field) => {
+      question = Question { metric: field.metric(), installed: none, day }
       answer(events_of(loaded(lines, file)), question)
         - answer(events_of(loaded(lines, file - 1)), question)
     }
@@ -112,7 +112,7 @@ proof fn next_line(
   starts_upload: Bool,
 ) {
   require is_visit(visit) and 0 <= i < visit.size
-  require every column: Column { column.of(added) == news_of(visit[..i], visit[i], column) }
+  require every field: ActivityField { field.of(added) == news_of(visit[..i], visit[i], field) }
   require starts_upload
     == (visit[i].label is :late and every past in visit[..i] { past.label is not :late })
   claim every cell: Cell {
@@ -124,10 +124,10 @@ proof fn next_line(
     (before, line) = (visit[..i], visit[i])
     prove every past in before { day_of(past.received) <= day_of(line.received) }
     match cell {
-      :at_age(_, age, column) => measure_grows(before, line, column, installed + age)
-      :news(file, day, column) => {
-        loading_grows(before, line, column, day, file)
-        loading_grows(before, line, column, day, file - 1)
+      :at_age(_, age, field) => measure_grows(before, line, field, installed + age)
+      :news(file, day, field) => {
+        loading_grows(before, line, field, day, file)
+        loading_grows(before, line, field, day, file - 1)
       }
       :late_uploads(file) => uploads_grow(before, line, file)
       else => {}
@@ -136,40 +136,46 @@ proof fn next_line(
 }
 
 // What a line adds to a figure, after those that came before it on the player's day.
-spec fn news_of(before: [Delivery], line: Delivery, column: Column) -> Int {
-  counts = counts_toward(line.event, column.figure())
-  match column {
+spec fn news_of(before: [Delivery], line: Delivery, field: ActivityField) -> Int {
+  counts = counts_toward(line.event, field.metric())
+  match field {
     :installs | :sessions | :purchases => Int(counts)
     :players | :payers =>
-      Int(counts and every past in before { not counts_toward(past.event, column.figure()) })
+      Int(counts and every past in before { not counts_toward(past.event, field.metric()) })
     :cents => line.event.action.cents()
   }
 }
 
-proof fn measure_grows(before: [Delivery], line: Delivery, column: Column, day: Int) {
+proof fn measure_grows(before: [Delivery], line: Delivery, field: ActivityField, day: Int) {
   require every past in before { day_of(past.event.at) == day_of(line.event.at) }
-  claim own_measure(events_of(before + [line]), column.figure(), day)
-    == own_measure(events_of(before), column.figure(), day)
-      + if day == day_of(line.event.at) { news_of(before, line, column) } else { 0 }
+  claim own_measure(events_of(before + [line]), field.metric(), day)
+    == own_measure(events_of(before), field.metric(), day)
+      + if day == day_of(line.event.at) { news_of(before, line, field) } else { 0 }
 }
 
-proof fn loading_grows(before: [Delivery], line: Delivery, column: Column, day: Int, file: Int) {
+proof fn loading_grows(
+  before: [Delivery],
+  line: Delivery,
+  field: ActivityField,
+  day: Int,
+  file: Int,
+) {
   require every past in before {
     day_of(past.event.at) == day_of(line.event.at)
       and day_of(past.received) <= day_of(line.received)
   }
 
-  claim own_measure(events_of(loaded(before + [line], file)), column.figure(), day)
-    == own_measure(events_of(loaded(before, file)), column.figure(), day)
+  claim own_measure(events_of(loaded(before + [line], file)), field.metric(), day)
+    == own_measure(events_of(loaded(before, file)), field.metric(), day)
       + if day == day_of(line.event.at) and day_of(line.received) <= file {
-        news_of(before, line, column)
+        news_of(before, line, field)
       } else {
         0
       }
 
   if day_of(line.received) <= file {
     prove loaded(before, file) == before and loaded(before + [line], file) == before + [line]
-    measure_grows(before, line, column, day)
+    measure_grows(before, line, field, day)
   }
 }
 
@@ -220,22 +226,22 @@ proof fn days_add_up(installed: Int, a: [Delivery], b: [Delivery], cell: Cell) {
   claim in_days(installed, a + b, cell) == in_days(installed, a, cell) + in_days(installed, b, cell)
 
   match cell {
-    :news(file, day, column) => {
-      measures_of_days_add_up(loaded(a, file), loaded(b, file), column.figure(), day)
-      measures_of_days_add_up(loaded(a, file - 1), loaded(b, file - 1), column.figure(), day)
+    :news(file, day, field) => {
+      measures_of_days_add_up(loaded(a, file), loaded(b, file), field.metric(), day)
+      measures_of_days_add_up(loaded(a, file - 1), loaded(b, file - 1), field.metric(), day)
     }
     :late_uploads(file) => deliveries.uploads_add_up(in_file(a, file), in_file(b, file))
     else => {}
   }
 }
 
-proof fn measures_of_days_add_up(a: [Delivery], b: [Delivery], figure: Figure, day: Int) {
+proof fn measures_of_days_add_up(a: [Delivery], b: [Delivery], metric: Metric, day: Int) {
   require every x in a {
     every y in b { day_of(x.event.at) != day_of(y.event.at) }
   }
 
-  claim own_measure(events_of(a + b), figure, day)
-    == own_measure(events_of(a), figure, day) + own_measure(events_of(b), figure, day)
+  claim own_measure(events_of(a + b), metric, day)
+    == own_measure(events_of(a), metric, day) + own_measure(events_of(b), metric, day)
 }
 
 proof fn next_player(originals: [Delivery], n: Int, done: Int) {
@@ -294,14 +300,14 @@ proof fn players_add_up(a: [Delivery], b: [Delivery], cell: Cell) {
   claim in_originals(a + b, cell) == in_originals(a, cell) + in_originals(b, cell)
 
   match cell {
-    :installs(installed) => lines_add_up(a, b, Question { figure: :installs, installed, day: none })
-    :payers(installed) => lines_add_up(a, b, Question { figure: :payers, installed, day: none })
+    :installs(installed) => lines_add_up(a, b, Question { metric: :installs, installed, day: none })
+    :payers(installed) => lines_add_up(a, b, Question { metric: :payers, installed, day: none })
     :reached(installed, step) =>
-      lines_add_up(a, b, Question { figure: :reached(step), installed, day: none })
-    :at_age(installed, age, column) =>
-      lines_add_up(a, b, Question { figure: column.figure(), installed, day: installed + age })
-    :news(file, day, column) => {
-      question = Question { figure: column.figure(), installed: none, day }
+      lines_add_up(a, b, Question { metric: :reached(step), installed, day: none })
+    :at_age(installed, age, field) =>
+      lines_add_up(a, b, Question { metric: field.metric(), installed, day: installed + age })
+    :news(file, day, field) => {
+      question = Question { metric: field.metric(), installed: none, day }
       lines_add_up(loaded(a, file), loaded(b, file), question)
       lines_add_up(loaded(a, file - 1), loaded(b, file - 1), question)
     }
@@ -329,7 +335,7 @@ proof fn one_player(life: [Delivery], cell: Cell) {
   match cell {
     :installs(installed) => {
       dashboard.one_players_answer(played, player, Question {
-        figure: :installs,
+        metric: :installs,
         installed,
         day: none,
       })
@@ -337,27 +343,27 @@ proof fn one_player(life: [Delivery], cell: Cell) {
       prove played[1..].count(event => is_on(event, none) and counts_toward(event, :installs)) == 0
     }
     :payers(installed) => dashboard.one_players_answer(played, player, Question {
-      figure: :payers,
+      metric: :payers,
       installed,
       day: none,
     })
     :reached(installed, step) => {
       dashboard.one_players_answer(played, player, Question {
-        figure: :reached(step),
+        metric: :reached(step),
         installed,
         day: none,
       })
 
       step_counts_once(life, step)
     }
-    :at_age(installed, age, column) => dashboard.one_players_answer(played, player, Question {
-      figure: column.figure(),
+    :at_age(installed, age, field) => dashboard.one_players_answer(played, player, Question {
+      metric: field.metric(),
       installed,
       day: installed + age,
     })
-    :news(file, day, column) => {
-      one_players_day(loaded(life, file), player, column.figure(), day)
-      one_players_day(loaded(life, file - 1), player, column.figure(), day)
+    :news(file, day, field) => {
+      one_players_day(loaded(life, file), player, field.metric(), day)
+      one_players_day(loaded(life, file - 1), player, field.metric(), day)
     }
     :lines(_, _) | :late_uploads(_) => {}
   }
@@ -371,12 +377,12 @@ proof fn step_counts_once(life: [Delivery], step: Int) {
   if life.size > 0 { step_counts_once(life[..life.size - 1], step) }
 }
 
-proof fn one_players_day(lines: [Delivery], player: u64, figure: Figure, day: Int) {
+proof fn one_players_day(lines: [Delivery], player: u64, metric: Metric, day: Int) {
   require every line in lines { line.event.player == player }
-  claim answer(events_of(lines), Question { figure, installed: none, day })
-    == own_measure(events_of(lines), figure, day)
+  claim answer(events_of(lines), Question { metric, installed: none, day })
+    == own_measure(events_of(lines), metric, day)
 
-  dashboard.one_players_measure(events_of(lines), player, figure, day)
+  dashboard.one_players_measure(events_of(lines), player, metric, day)
 }
 
 proof fn copies_are_removed(delivered: [Delivery], originals: Int, cell: Cell) {
@@ -448,18 +454,18 @@ proof fn cell_ignores_order(a: [Delivery], b: [Delivery], cell: Cell) {
 
   match cell {
     :installs(installed) =>
-      answer_ignores_order(a, b, Question { figure: :installs, installed, day: none })
+      answer_ignores_order(a, b, Question { metric: :installs, installed, day: none })
     :payers(installed) =>
-      answer_ignores_order(a, b, Question { figure: :payers, installed, day: none })
+      answer_ignores_order(a, b, Question { metric: :payers, installed, day: none })
     :reached(installed, step) =>
-      answer_ignores_order(a, b, Question { figure: :reached(step), installed, day: none })
-    :at_age(installed, age, column) => answer_ignores_order(a, b, Question {
-      figure: column.figure(),
+      answer_ignores_order(a, b, Question { metric: :reached(step), installed, day: none })
+    :at_age(installed, age, field) => answer_ignores_order(a, b, Question {
+      metric: field.metric(),
       installed,
       day: installed + age,
     })
-    :news(file, day, column) => {
-      question = Question { figure: column.figure(), installed: none, day }
+    :news(file, day, field) => {
+      question = Question { metric: field.metric(), installed: none, day }
       answer_ignores_order(loaded(a, file), loaded(b, file), question)
       answer_ignores_order(loaded(a, file - 1), loaded(b, file - 1), question)
     }

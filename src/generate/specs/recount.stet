@@ -6,12 +6,12 @@ type Cell =
   | installs(Int)
   | payers(Int)
   | reached(cohort: Int, step: Int)
-  | at_age(cohort: Int, age: Int, Column)
-  | news(file: Int, day: Int, Column)
+  | at_age(cohort: Int, age: Int, ActivityField)
+  | news(file: Int, day: Int, ActivityField)
   | lines(file: Int, Label)
   | late_uploads(file: Int)
 
-type Column = installs | players | sessions | payers | purchases | cents
+type ActivityField = installs | players | sessions | payers | purchases | cents
 
 // Every figure is the one that a dashboard should show. One that's left out counts as 0.
 pub spec fn is_right(counted: Recount, lines: [Delivery]) -> Bool {
@@ -21,14 +21,14 @@ pub spec fn is_right(counted: Recount, lines: [Delivery]) -> Bool {
 spec fn correct(lines: [Delivery], cell: Cell) -> Int {
   played = without_duplicates(lines)
   match cell {
-    :installs(installed) => answer(played, Question { figure: :installs, installed, day: none })
-    :payers(installed) => answer(played, Question { figure: :payers, installed, day: none })
+    :installs(installed) => answer(played, Question { metric: :installs, installed, day: none })
+    :payers(installed) => answer(played, Question { metric: :payers, installed, day: none })
     :reached(installed, step) =>
-      answer(played, Question { figure: :reached(step), installed, day: none })
-    :at_age(installed, age, column) =>
-      answer(played, Question { figure: column.figure(), installed, day: installed + age })
-    :news(file, day, column) => {
-      question = Question { figure: column.figure(), installed: none, day }
+      answer(played, Question { metric: :reached(step), installed, day: none })
+    :at_age(installed, age, field) =>
+      answer(played, Question { metric: field.metric(), installed, day: installed + age })
+    :news(file, day, field) => {
+      question = Question { metric: field.metric(), installed: none, day }
       answer(without_duplicates(loaded(lines, file)), question)
         - answer(without_duplicates(loaded(lines, file - 1)), question)
     }
@@ -42,9 +42,8 @@ spec fn Recount.holds(self, cell: Cell) -> Int {
     :installs(cohort) => @cohorts.get(cohort)?.installs else 0
     :payers(cohort) => @cohorts.get(cohort)?.payers else 0
     :reached(cohort, step) => @cohorts.get(cohort)?.by_step.get(step) else 0
-    :at_age(cohort, age, column) =>
-      column.of(@cohorts.get(cohort)?.by_age.get(age) else Activity {})
-    :news(file, day, column) => column.of(@files.get(file)?.news.get(day) else Activity {})
+    :at_age(cohort, age, field) => field.of(@cohorts.get(cohort)?.by_age.get(age) else Activity {})
+    :news(file, day, field) => field.of(@files.get(file)?.news.get(day) else Activity {})
     :lines(file, :on_time) => @files.get(file)?.on_time else 0
     :lines(file, :late) => @files.get(file)?.late else 0
     :lines(file, :duplicate) => @files.get(file)?.duplicates else 0
@@ -52,7 +51,7 @@ spec fn Recount.holds(self, cell: Cell) -> Int {
   }
 }
 
-spec fn Column.figure(self) -> Figure {
+spec fn ActivityField.metric(self) -> Metric {
   match self {
     :installs => :installs
     :players => :players
@@ -63,7 +62,7 @@ spec fn Column.figure(self) -> Figure {
   }
 }
 
-spec fn Column.of(self, activity: Activity) -> Int {
+spec fn ActivityField.of(self, activity: Activity) -> Int {
   match self {
     :installs => activity.installs
     :players => activity.players

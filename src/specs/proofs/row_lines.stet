@@ -31,7 +31,7 @@ proof fn same_answer(
       == (not is_repeat(delivered, line) and dashboard.is_asked(played, line.event, question))
   }
 
-  claim measure(behind(loaded, layout, key, :right), question.figure) == answer(played, question)
+  claim measure(behind(loaded, layout, key, :right), question.metric) == answer(played, question)
 
   filters_join(
     delivered,
@@ -43,7 +43,7 @@ proof fn same_answer(
   dashboard.measure_ignores_order(
     behind(loaded, layout, key, :right),
     asked_about(played, question),
-    question.figure,
+    question.metric,
   )
 }
 
