@@ -23,6 +23,7 @@ pub table Column      | is_percentage: Bool {
   percent_paying      | true
 }
 
+// This is the one place that orders a table's figures, both in its header and in its rows.
 pub fn Layout.columns(self) -> List<Column> {
   match self {
     :daily => [:installs, :players, :sessions, :payers, :purchases, :cents]
@@ -33,11 +34,12 @@ pub fn Layout.columns(self) -> List<Column> {
   }
 }
 
-pub fn Layout.header(self) -> Text {
-  var header = "{@date_column}"
-  if @part_column is some(name) { header.add(",{name}") }
-  for column in @columns() { header.add(",{column.name}") }
-  header
+// The names of the key columns, and then of the figures.
+pub fn Layout.header(self) -> List<Text> {
+  var names: List<Text> = [@date_column]
+  if @part_column is some(name) { names.push(name) }
+  for column in @columns() { names.push(column.name) }
+  names
 }
 
 // Names a row. `part` is a day since install, or a step's position, or 0 if the table has neither.

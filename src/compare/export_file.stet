@@ -60,6 +60,7 @@ fn refusal(reader: csv.Reader, problem: Str) -> Unreadable {
 }
 
 fn read_header(reader: csv.Reader, layout: Layout) -> Header {
+  known = layout.header()
   var positions = Map<Text, Int>(), others = List<Text>()
   for at, written in reader.row {
     if written.is_blank() {
@@ -69,7 +70,7 @@ fn read_header(reader: csv.Reader, layout: Layout) -> Header {
 
     name = unicode.lower(written.trim())
     if positions.has(name) { fail refusal(reader, "the column \"{written}\" is repeated") }
-    if not layout.header().split(',').has(name) { others.push(written) }
+    if not known.has(name) { others.push(written) }
     positions[name] = at
   }
 

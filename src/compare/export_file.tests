@@ -97,5 +97,8 @@ test "bytes that aren't UTF-8 are named by their line" {
 }
 
 test "no bytes cause a panic" (layout: Layout, has_header: Bool, rest: List<u8>) {
-  _ = problem_in(if has_header { concat([layout.header(), "\n", rest]) } else { rest }, layout)
+  _ = problem_in(
+    if has_header { concat([layout.header().join(","), "\n", rest]) } else { rest },
+    layout,
+  )
 }

@@ -1,6 +1,5 @@
 import ../samples
 import ../targets { Day, Noise, Step }
-import ./recount { Traffic }
 
 // Any two columns of a table differ in some row, so a figure under the wrong name will show.
 fn sample_table(name: Str) -> Text {
