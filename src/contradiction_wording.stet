@@ -43,9 +43,10 @@ fn describe_day(cohort: Cohort, day: Day, conflict: DayConflict, min_price: Pric
       "{payers} is more than {players}, but only those who play can pay"
     }
     :payers_above_cohort => "{payers} is more than the whole cohort's {payers_figure(cohort)}"
-    :payers_without_cents if min_price == 1 =>
+    // A price of 1 is the default, so the targets may have no `min_purchase_cents` to point to.
+    :too_few_cents if min_price == 1 =>
       "{payers} is more than {cents}, but a payer spends at least a cent"
-    :payers_without_cents =>
+    :too_few_cents =>
       "{cents} is too little for {payers}, as each spends at least min_purchase_cents ({min_price})"
     :cents_without_payers => "{cents} can't be spent by {payers}"
   }

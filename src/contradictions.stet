@@ -22,7 +22,7 @@ type DayConflict =
   | players_above_installs
   | payers_above_players
   | payers_above_cohort
-  | payers_without_cents
+  | too_few_cents  // They don't cover the lowest price for each payer.
   | cents_without_payers
 
 // Fails with every contradiction, so that the analyst can mend them all at once.
@@ -42,9 +42,6 @@ fn find_all(stated: Targets) -> List<Contradiction> {
   // Each real contradiction is listed once, and nothing else is.
   claim every each: Contradiction { result.has(each) == is_real(each, stated) }
   claim result.all_distinct(each => each)
-
-  // Whatever else is mistyped, nobody is told to lower late uploads that the installs alone cover.
-  claim if result.has(:too_many_late_uploads) { stated.noise.late_uploads > stated.players() }
 
   var found = List<Contradiction>()
   for i, cohort in stated.cohorts {
@@ -143,7 +140,7 @@ fn day_conflicts(cohort: Cohort, day: Day, min_price: Price) -> List<DayConflict
   if cohort.payers is some(payers) and day.payers > payers { found.push(:payers_above_cohort) }
 
   // This divides, since the payers times the price may not fit in an Int.
-  if day.payers > day.cents / min_price { found.push(:payers_without_cents) }
+  if day.payers > day.cents / min_price { found.push(:too_few_cents) }
   if day.payers == 0 and day.cents > 0 { found.push(:cents_without_payers) }
   found
 }

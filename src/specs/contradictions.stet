@@ -73,7 +73,7 @@ spec fn is_real_on(day: Day, conflict: DayConflict, cohort: Cohort, min_price: I
     :players_above_installs => day.age > 0 and day.players > cohort.installs
     :payers_above_players => day.payers > day.players
     :payers_above_cohort => not fits_payers(day, cohort)
-    :payers_without_cents => day.payers * min_price > day.cents
+    :too_few_cents => day.payers * min_price > day.cents
     :cents_without_payers => day.payers == 0 and day.cents > 0
   }
 }
