@@ -6,7 +6,7 @@ import system
 import time
 import ./compare/comparison
 import ./compare/export_file
-import ./compare/row_totals
+import ./compare/loading
 import ./compare/wording
 import ./contradictions
 import ./dataset
@@ -97,8 +97,7 @@ fn compare(file: Path, layout: Layout, export_path: Path, as_of: time.Date?, lim
   stated = accept(io.read_text(file), limit)
   export = export_file.parse(io.read(export_path), layout, stated.step_names)
   delivered = dataset.invent(stated).delivered
-  if as_of is some(date) { row_totals.refuse_too_early(delivered, date.day_number()) }
-  loaded = row_totals.load(delivered, as_of?.day_number())
+  loaded = loading.load(delivered, as_of?.day_number())
   found = comparison.compare(export, loaded)
   for line in wording.lines(found, export, stated.step_names) {
     Console.line(system.unquoted_line(line))
@@ -151,7 +150,7 @@ fn main() -> u8 {
       io.Error(e) => report(2, "{e}")
       targets_file.Malformed(e) => report(2, e.message)
       export_file.Unreadable(e) => report(2, "line {e.line} of the export: {e.problem}")
-      row_totals.TooEarly(e) => report(2, e.message())
+      loading.TooEarly(e) => report(2, e.message())
       error.Error(e) => report(3, "can't write the output: {e.detail()}")
       sizes.TooBig(e) => report(4, e.message())
       stopping.Stopped(e) => {

@@ -1,9 +1,9 @@
 // Finds where an export differs from the events, and which mistakes would explain that.
 import ../layouts { Column, RowKey }
 import ./export_file { Export }
+import ./loading { Loaded }
 import ./mistakes { Method, pairs, singles }
 import ./row_figures { Figures }
-import ./row_totals { Loaded }
 
 // `got` is as the export has it, and is blank for a missing row.
 pub data Difference { key: RowKey, column: Column, expected: i128?, got: Text }

@@ -1,7 +1,8 @@
 // Works out the figure for any row of a table, even a row that `generate` doesn't write.
 import ../layouts { Column, Layout, RowKey, percentage }
+import ./loading { Loaded }
 import ./mistakes { Method }
-import ./row_totals { Loaded, Totals }
+import ./row_totals { Totals }
 
 pub type Figures {
   pub readonly layout: Layout,

@@ -1,25 +1,24 @@
 import ../deliveries { Delivery }
 import ../samples { sent }
+import ./loading { TooEarly }
 
 // Players 1 and 2 install on day 10, but all of player 2's first day is late. Player 3 installs on
 // day 11.
-fn sample() -> List<Delivery> {
-  [
-    sent(1, :install, 10, 10),
-    sent(1, :install, 10, 10, :duplicate),
-    sent(1, :session_start, 10, 10),
-    sent(1, :tutorial_step(0), 10, 10),
-    sent(1, :purchase(100), 10, 10),
-    sent(2, :tutorial_step(1), 11, 11),
-    sent(3, :install, 11, 11),
-    sent(2, :purchase(20), 11, 11),
-    sent(1, :purchase(100), 10, 11, :duplicate),
-    sent(2, :purchase(3), 11, 11),
-    sent(2, :install, 10, 12, :late),
-    sent(2, :tutorial_step(0), 10, 12, :late),
-    sent(3, :install, 11, 13, :duplicate),
-  ]
-}
+const sample: List<Delivery> = [
+  sent(1, :install, 10, 10),
+  sent(1, :install, 10, 10, :duplicate),
+  sent(1, :session_start, 10, 10),
+  sent(1, :tutorial_step(0), 10, 10),
+  sent(1, :purchase(100), 10, 10),
+  sent(2, :tutorial_step(1), 11, 11),
+  sent(3, :install, 11, 11),
+  sent(2, :purchase(20), 11, 11),
+  sent(1, :purchase(100), 10, 11, :duplicate),
+  sent(2, :purchase(3), 11, 11),
+  sent(2, :install, 10, 12, :late),
+  sent(2, :tutorial_step(0), 10, 12, :late),
+  sent(3, :install, 11, 13, :duplicate),
+]
 
 fn row(
   layout: Layout,
@@ -27,8 +26,9 @@ fn row(
   part: Int = 0,
   as_of: Int? = none,
   method: Method = :right,
+  lines: [Delivery] = sample,
 ) -> Text {
-  counted = count(row_totals.load(sample(), as_of), layout, method)
+  counted = count(loading.load(lines, as_of), layout, method)
   layout.columns().map(column => column.cell(counted.get(RowKey { date, part }, column))).join(",")
 }
 
@@ -57,7 +57,11 @@ test "a player whose install isn't loaded yet is only in daily" {
   expect row(:cohorts, 10, as_of: 11) == "1,1,100.00,100"
   expect row(:retention, 10, 1, as_of: 11) == "1,0,0.00"
   expect row(:cohorts, 10, as_of: 12) == row(:cohorts, 10)
-  expect row(:daily, 10, as_of: 9) == "0,0,0,0,0,0"
+}
+
+test "a date that's too early is refused, unless there are no lines to load" {
+  expect row(:daily, 10, as_of: 9) fails TooEarly { as_of: 9, first_file: 10 }
+  expect row(:daily, 10, as_of: 9, lines: []) == "0,0,0,0,0,0"
 }
 
 test "with duplicates counted, players and payers still count once" {

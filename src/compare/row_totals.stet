@@ -3,50 +3,14 @@
 part proofs/row_totals
 
 import ../deliveries { Delivery }
-import ../events { Event, date_of, day_of }
+import ../events { Event }
 import ../layouts { Layout, RowKey }
 import ../specs/dashboard { measure, players_behind }
 import ../specs/distinct
 import ../specs/row_lines { behind, counts, dated, falls_in, is_in_cohort }
 import ../specs/runs
+import ./loading { Loaded }
 import ./mistakes { Method }
-
-// The lines that a dashboard has loaded, with each player's together.
-pub type Loaded { pub readonly lines: List<Delivery> }
-  claim runs.is_grouped(@lines, line => line.event.player)
-
-// Both are days.
-pub data TooEarly { as_of: Int, first_file: Int }
-
-pub fn TooEarly.message(self) -> Text {
-  "--as-of {date_of(@as_of)} is before the first event file, which is for {date_of(@first_file)}, "
-    + "so nothing would be compared"
-}
-
-// With no file loaded, an empty export would match.
-pub fn refuse_too_early(lines: [Delivery], as_of: Int) {
-  claim fails == (lines.size > 0 and dashboard.loaded(lines, as_of).size == 0)
-  claim if fails TooEarly { first_file, .. } {
-    (any line in lines { day_of(line.received) == first_file })
-      and every line in lines { day_of(line.received) >= first_file }
-  }
-
-  first = lines.min_by(line => line.received.ms()) else return
-  first_file = day_of(first.received)
-  if as_of < first_file { fail TooEarly { as_of, first_file } }
-}
-
-// `as_of` is the day of the last event file to load.
-pub fn load(take lines: List<Delivery>, as_of: Int?) -> Loaded {
-  claim is_permutation(
-    result.lines,
-    if as_of is some(last) { dashboard.loaded(old lines, last) } else { old lines },
-  )
-
-  if as_of is some(last) { lines.retain(line => day_of(line.received) <= last) }
-  lines.sort_by_int(line => Int.wrap(line.event.player))
-  Loaded { lines }
-}
 
 // Lines come player by player, so remembering the last one is enough to count each player once.
 pub data Totals {
