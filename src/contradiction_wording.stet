@@ -1,6 +1,13 @@
 // Puts each contradiction into words.
 part of contradictions
 
+// This sums up the `messages`, which are printed before it.
+pub Contradictory is Shown {
+  fn text(self) -> Text {
+    "the targets have {@messages.size.with_noun("contradiction", "contradictions")}"
+  }
+}
+
 // Names the figures on both sides of a contradiction, as they're spelled in the targets file.
 fn describe(stated: Targets, contradiction: Contradiction) -> Text {
   match contradiction {

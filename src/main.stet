@@ -1,6 +1,5 @@
 // The command line: it reads the targets, and turns each kind of failure into an exit code.
 import cli
-import error
 import io
 import system
 import time
@@ -99,6 +98,9 @@ fn compare(file: Path, layout: Layout, export_path: Path, as_of: time.Date?, lim
   delivered = dataset.invent(stated).delivered
   loaded = loading.load(delivered, as_of?.day_number())
   found = comparison.compare(export, loaded)
+
+  // A name or a figure may hold a line break. `unquoted_line` escapes that and other control
+  // characters, which is all that keeps each line of the report whole.
   for line in wording.lines(found, export, stated.step_names) {
     Console.line(system.unquoted_line(line))
   }
@@ -133,26 +135,25 @@ fn run(command: Command, limit: Limit) -> u8 {
   0
 }
 
-fn report(exit_code: u8, message: Str) -> u8 {
-  io.report(exit_code, "invent-players: {system.unquoted_line(message)}")
-}
-
-fn report_contradictions(messages: [Text]) -> u8 {
-  for message in messages { Log.line(system.unquoted_line(message)) }
-  report(1, "the targets have {messages.size.with_noun("contradiction", "contradictions")}")
+// Each failure words itself, so only its exit code is chosen here.
+fn report<T: Shown>(exit_code: u8, failure: T) -> u8 {
+  io.report(exit_code, "invent-players: {system.unquoted_line("{failure}")}")
 }
 
 fn main() -> u8 {
   options = cli.read<Options>("invent-players") catch e { return cli.report(e) }
   run(options.command, options.max_size) catch failure {
     match failure {
-      contradictions.Contradictory(e) => report_contradictions(e.messages)
-      io.Error(e) => report(2, "{e}")
-      targets_file.Malformed(e) => report(2, e.message)
-      export_file.Unreadable(e) => report(2, "line {e.line} of the export: {e.problem}")
-      loading.TooEarly(e) => report(2, e.message())
-      error.Error(e) => report(3, "can't write the output: {e.detail()}")
-      sizes.TooBig(e) => report(4, e.message())
+      contradictions.Contradictory(e) => {
+        for message in e.messages { Log.line(system.unquoted_line(message)) }
+        report(1, e)
+      }
+      io.Error(e) => report(2, e)
+      targets_file.Malformed(e) => report(2, e)
+      export_file.Unreadable(e) => report(2, e)
+      loading.TooEarly(e) => report(2, e)
+      output.Unwritable(e) => report(3, e)
+      sizes.TooBig(e) => report(4, e)
       stopping.Stopped(e) => {
         Signals.exit_with_signal(e.signal)
         e.signal.exit_code()

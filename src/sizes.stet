@@ -24,6 +24,14 @@ pub Limit is FromText {
 
 pub data TooBig { size: Int, limit: Limit, largest: Part }
 
+pub TooBig is Shown {
+  fn text(self) -> Text {
+    "the targets' size is {@size.with_commas()}, which is over the limit of "
+      + "{@limit.size.with_commas()}. The most comes from {@largest.name} "
+      + "({@largest.size.with_commas()}). If that's no slip, --max-size raises the limit"
+  }
+}
+
 // A cohort or the duplicates, as it's spelled in the targets file, and what it adds to the size.
 pub data Part { name: Text, size: Int }
 
@@ -65,10 +73,4 @@ fn cohort_part(cohort: Cohort) -> Part {
   steps = cohort.steps.sum(step => step.players)
   days = cohort.days.sum(day => 2 * day.players + day.payers)
   Part { name: "cohorts.{cohort.date}", size: cohort.installs + steps + days }
-}
-
-pub fn TooBig.message(self) -> Text {
-  "the targets' size is {@size.with_commas()}, which is over the limit of "
-    + "{@limit.size.with_commas()}. The most comes from {@largest.name} "
-    + "({@largest.size.with_commas()}). If that's no slip, --max-size raises the limit"
 }

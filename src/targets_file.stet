@@ -6,6 +6,10 @@ import ./targets { Cents, Cohort, Count, Day, DaysLate, Noise, Price, Step, Targ
 
 pub data Malformed { message: Text }
 
+pub Malformed is Shown {
+  fn text(self) -> Text { @message }
+}
+
 data StatedTargets is Json {
   seed: Int = 1,
   tutorial_steps: StepNames = [],

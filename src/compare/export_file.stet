@@ -7,6 +7,10 @@ import ./entries { Entry }
 
 pub data Unreadable { line: Int, problem: Text }
 
+pub Unreadable is Shown {
+  fn text(self) -> Text { "line {@line} of the export: {@problem}" }
+}
+
 // `columns` are the table's figures that the export has, in the table's order, and each row has an
 // entry for each. `others` names the columns that the table lacks, or numbers those with no name.
 pub data Export {

@@ -11,9 +11,11 @@ pub type Loaded { pub readonly lines: List<Delivery> }
 // Both are days.
 pub data TooEarly { as_of: Int, first_file: Int }
 
-pub fn TooEarly.message(self) -> Text {
-  "--as-of {date_of(@as_of)} is before the first event file, which is for {date_of(@first_file)}, "
-    + "so nothing would be compared"
+pub TooEarly is Shown {
+  fn text(self) -> Text {
+    "--as-of {date_of(@as_of)} is before the first event file, which is for "
+      + "{date_of(@first_file)}, so nothing would be compared"
+  }
 }
 
 // `as_of` is the day of the last event file to load.

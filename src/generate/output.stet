@@ -11,10 +11,20 @@ import ./event_lines
 import ./stopping
 import ./tables
 
+pub data Unwritable { cause: error.Error }
+
+pub Unwritable is Shown {
+  fn text(self) -> Text { "can't write the output: {@cause.detail()}" }
+}
+
 // `source` is the text of the targets, which is kept so that the folder can be made again.
 pub fn save(folder: Path, source: Str, stated: Targets, made: Dataset) {
   proved require dataset.is_right(made, stated)
 
+  write_folder(folder, source, stated, made) catch error.Error(cause) { fail Unwritable { cause } }
+}
+
+fn write_folder(folder: Path, source: Str, stated: Targets, made: Dataset) {
   target = destination(folder) catch io.Error(e) { fail error.other("{e}") }
   expected_tables = tables.all(stated, made.counted)
   options = system.TreeOptions {
