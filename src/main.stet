@@ -108,7 +108,8 @@ fn compare(file: Path, layout: Layout, export_path: Path, as_of: time.Date?, lim
   if found.differs() { 5 } else { 0 }
 }
 
-// A path keeps a last `/.`, and no folder can be made under that name. Any other `/.` is dropped.
+// No folder can be made under a name such as `run/.`. A Path drops a `/.` only if a slash follows
+// it, so adding one turns that name into `run/`.
 fn folder_path(name: system.Setting) -> Path {
   if name.ends_with("/.") { "{name}/" } else { "{name}" }
 }

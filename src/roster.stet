@@ -150,6 +150,8 @@ fn add_visits(edit visits: [List<Visit>], day: DayNumber, today: Attendance) {
 // Returns how many different players are to pay. If that isn't stated, it's halfway between the
 // fewest and the most that the days allow.
 fn payer_goal(cohort: Cohort) -> Count {
+  // The goal doesn't depend on the price. A cohort that's consistent at any price is also
+  // consistent at the least, which is 1, so this asks no more than every caller knows.
   proved require is_consistent(cohort, min_price: 1)
   claim result <= cohort.installs and result <= cohort.days.sum(day => day.payers)
   claim every day in cohort.days { day.payers <= result }

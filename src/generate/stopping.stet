@@ -4,6 +4,10 @@ import sockets
 import tasks
 import unix { SignalKind }
 
+// How long the program has to exit if a signal comes while `not_ignored` holds it. Nothing has been
+// written by then, so any short time would do, and this is the runtime's own default.
+const grace_period = 5s
+
 pub data Stopped { signal: SignalKind }
 
 // Cancels the work at Ctrl-C, a request to terminate or a closed terminal, and fails once it has
@@ -23,9 +27,11 @@ fn failure_of(work: fn() fails error.Error) -> error.Error? {
   none
 }
 
-// A run that was started to ignore a signal, as by nohup or a script's `&`, still does.
+// A run that was started to ignore a signal, as by nohup or a script's `&`, should still ignore it,
+// but `receive_signals` would catch it. `Signals.catch` leaves such signals out and lists the rest,
+// so this catches them just to get that list, and releases them at once.
 fn not_ignored(signals: [SignalKind]) -> List<SignalKind> {
-  :held(level, caught) = Signals.catch(signals, mutes: false, ms: 5s.ms()) else return []
+  :held(level, caught) = Signals.catch(signals, mutes: false, ms: grace_period.ms()) else return []
   if Signals.release(level, failed: false) is some(signal) { fail Stopped { signal } }
   caught
 }

@@ -110,6 +110,8 @@ proof fn met_day_is_consistent(visits: [List<Visit>], cohort: Cohort, day: Day, 
   require meets_day(visits, falls_on(cohort, day), day) and cover_the_price(visits, min_price)
   claim is_consistent_day(day, visits.size, min_price)
 
+  // A price of 1 settles each condition that doesn't depend on the price, with no product in the
+  // way. The lemma below settles the one that does.
   prove is_consistent_day(day, visits.size, min_price: 1)
 
   payers_cover_the_price(visits, falls_on(cohort, day), min_price)
