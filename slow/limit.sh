@@ -6,8 +6,8 @@ set -eu
 echo '{"cohorts": {"2027-01-04": {"installs": 6666666}}, "duplicates": 2}' > targets.json
 "$PROGRAM" generate targets.json --out big
 
-counted=$(cat big/events/*.jsonl | awk -F'"' '
-  $16 == "install" && !/"duplicate"/ { installs++ }
+counted=$(cat big/events/*.jsonl | awk '
+  /"event":"install"/ && !/"label":"duplicate"/ { installs++ }
   END { printf "%d %d", installs, (20000000 <= NR && NR <= 60000000) }')
 "$PROGRAM" compare targets.json retention big/expected/retention.csv > report
 rm -r big

@@ -19,10 +19,12 @@ cat > targets.json <<'JSON'
 JSON
 "$PROGRAM" generate targets.json --out big
 
-counted=$(cat big/events/*.jsonl | awk -F'"' '
-  seen[$4]++ { duplicates++; next }
-  { count[$16]++ }
-  $16 == "purchase" { cents += substr($19, 2) }
+# JSON's punctuation separates the words of a line, so a field's value is the word after its name.
+counted=$(cat big/events/*.jsonl | awk -F'[{}":,]+' '
+  function field(name,  i) { for (i = 1; i < NF; i++) if ($i == name) return $(i + 1) }
+  seen[field("event_id")]++ { duplicates++; next }
+  { event = field("event"); count[event]++ }
+  event == "purchase" { cents += field("cents") }
   END { printf "%d %d %d %d", count["install"], count["tutorial_step"], cents, duplicates }')
 test "$counted" = '200000 150000 123456789 100000' || { echo "counted $counted"; exit 1; }
 
