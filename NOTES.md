@@ -57,7 +57,6 @@
   first that's stated to the last.
 - A run that's stopped prints nothing, and a second Ctrl-C doesn't cut its cleanup short. A signal
   that it was started to ignore, as by nohup or a script's `&`, is still ignored.
-- A stop may wait for a slow disk, since without that wait a power cut could leave part of the output.
 - `--out run/` and `--out run/.` both mean `--out run`.
 - A percentage in a table has two places and rounds halves up. A percentage of nobody is blank.
 - `compare` refuses the targets first, then an export that it can't read, and then an `--as-of` that's

@@ -57,6 +57,8 @@ done
 
 # This is README.md's example.
 examples="$(dirname "$0")/../examples"
+expect_exit 0 "$PROGRAM" generate "$examples/launch.json" --out launch
+echo 'Wrote 1,800 players and 27,461 cents, in 16,429 lines of events.' | diff out -
 expect_exit 5 "$PROGRAM" compare "$examples/launch.json" spending "$examples/spending.csv"
 diff out - <<'TEXT'
 2027-01-04 D7 cents: expected 12491, got 12790
